@@ -1,0 +1,24 @@
+// One wave train, in deep water.
+part of seas
+
+const gravity = 9.81
+
+// The ranges are far wider than any world needs. They keep every product and quotient finite.
+pub type Length = F64 where 1e-3 <= it <= 1e9
+pub type Finite = F64 where it.is_finite()
+pub type Fraction = F64 where 0.0 <= it <= 1.0
+
+// With angle = tau * (direction · rest / wavelength - time / period + phase), a wave lifts the
+// point that rests at `rest` by amplitude * cos(angle), and moves it along its direction by
+// -sway * sin(angle). That's a circle when the sway equals the amplitude.
+pub data Wave {
+  direction: Vec2<F64>,  // This has a length of 1.
+  wavelength: F64,
+  period: F64,
+  phase: F64,  // This is in cycles.
+  amplitude: F64,
+  sway: F64,
+}
+
+// How long a wave takes to pass. In deep water, that depends only on its length.
+fn natural_period(wavelength: F64) -> F64 { (tau * wavelength / gravity).sqrt() }
