@@ -5,8 +5,55 @@
 
 pub module
 
-part src/waves, src/winds
+part src/waves, src/winds, src/steepness
 
 import math { tau }
 import random
 import vectors { Vec2, vec2 }
+
+pub data Options {
+  // More waves look less regular, and take longer in proportion.
+  waves_per_wind: WaveCount = 48,
+  // A wind raises no ripples that are shorter than this.
+  shortest_wavelength: Length = 0.5,
+  // At 1, points move in circles, and at 0 only up and down. A sea gets less than this if it could
+  // otherwise fold over itself.
+  steepness: Fraction = 1.0,
+}
+
+// A set of waves. It never changes, so one Sea serves for all times.
+pub type Sea {
+  // These are in order, longest first. A shader can draw the same water from them.
+  pub readonly waves: List<Wave>,
+} where cannot_fold(waves)
+
+// Makes the sea that these winds raise together. The seed picks one of the many that they could.
+pub fn Sea.new(winds: [Wind], seed: Int, options: Options = Options {}) -> Sea {
+  Sea.of_waves(choose_waves(winds, seed, options), options)
+}
+
+// Each wind draws its own random numbers, so changing one doesn't reshuffle the others' waves.
+fn choose_waves(winds: [Wind], seed: Int, options: Options) -> List<Wave> {
+  var waves = List<Wave>()
+  for index, wind in winds {
+    var rng = random.stream(seed, index)
+    waves.append(wind.waves(options.waves_per_wind, options.shortest_wavelength, edit rng))
+  }
+
+  waves
+}
+
+fn Sea.of_waves(waves: [Wave], options: Options) -> Sea {
+  Sea { waves: with_safe_sway(waves.sorted_by(wave => -wave.wavelength), options.steepness) }
+}
+
+// The height that a forecast would give: from trough to crest, for the highest third of the waves.
+pub fn Sea.significant_height(self) -> F64 {
+  4.0 * @waves.sum(wave => wave.amplitude * wave.amplitude / 2.0).sqrt()
+}
+
+// The water is never further than this above or below its still level.
+pub fn Sea.max_height(self) -> F64 { @waves.sum(wave => wave.amplitude) }
+
+// No point is ever further than this to the side of where it rests.
+pub fn Sea.max_sway(self) -> F64 { @waves.sum(wave => wave.sway) }

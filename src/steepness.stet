@@ -1,0 +1,31 @@
+// Keeps the surface from folding over itself.
+//
+// At its crest, a wave pushes neighboring points together by a share of the distance between them,
+// which is called its squeeze here. If the squeezes add up to less than 1, then no two points can
+// meet, even where all the crests do. Waves that cross could be a little steeper than that without
+// a fold, but then a mesh's triangles could turn over.
+part of seas
+
+// The margin below 1 keeps crests from becoming cusps, and heights quick to find.
+const max_squeeze = 0.9
+
+// Allows for rounding in the sum.
+const max_rounded_squeeze = 0.901
+
+fn Wave.squeeze(self) -> F64 { tau * @sway / @wavelength }
+
+fn cannot_fold(waves: [Wave]) -> Bool {
+  waves.sum(wave => wave.squeeze().abs()) <= max_rounded_squeeze
+}
+
+// Gives each wave the wanted share of its amplitude as its sway, or less if that could fold.
+fn with_safe_sway(waves: [Wave], wanted: Fraction) -> List<Wave> {
+  circles = waves.sum(wave => tau * wave.amplitude / wave.wavelength)
+  steepness = safe_steepness(wanted, circles)
+  waves.map(wave => Wave { ..wave, sway: steepness * wave.amplitude })
+}
+
+// `circles` is the total squeeze that the waves would have at a steepness of 1.
+fn safe_steepness(wanted: Fraction, circles: F64) -> F64 {
+  if wanted * circles <= max_squeeze { wanted } else { max_squeeze / circles }
+}
