@@ -5,11 +5,11 @@
 
 pub module
 
-part src/waves, src/winds, src/steepness
+part src/waves, src/winds, src/steepness, src/motion, src/surface
 
 import math { tau }
 import random
-import vectors { Vec2, vec2 }
+import vectors { Vec2, Vec3, vec2, vec3 }
 
 pub data Options {
   // More waves look less regular, and take longer in proportion.

@@ -1,0 +1,46 @@
+// A plain version of the surface, from the textbook's formula, and seas to try it on.
+import math { tau }
+import vectors { Vec2, Vec3, vec2, vec3 }
+import ../seas { Sea, Wave, Wind }
+
+// Where the waves have carried the point that rests at `rest`.
+pub fn carried(waves: [Wave], rest: Vec2<F64>, time: F64) -> Vec3<F64> {
+  var position = vec3(rest.x, 0.0, rest.y)
+  for wave in waves {
+    angle = tau * (wave.direction.dot(rest) / wave.wavelength - time / wave.period + wave.phase)
+    position.x -= wave.sway * wave.direction.x * angle.sin()
+    position.y += wave.amplitude * angle.cos()
+    position.z -= wave.sway * wave.direction.y * angle.sin()
+  }
+
+  position
+}
+
+pub fn is_close(a: Vec3<F64>, b: Vec3<F64>, tolerance: F64) -> Bool {
+  (a - b).length() <= tolerance
+}
+
+pub type Weather = ripples | breeze | crossing | storm
+
+pub fn Weather.winds(self) -> List<Wind> {
+  match self {
+    :ripples => [Wind { speed: 2.0 }]
+    :breeze => [Wind { speed: 8.0, direction: 0.5 }]
+    :crossing => [Wind { speed: 12.0, spread: 0.2 }, Wind { speed: 7.0, direction: 2.0 }]
+    :storm => [Wind { speed: 30.0, direction: -0.8, spread: 0.0 }]
+  }
+}
+
+// Generated floats are mostly tiny or huge, so a place and a time are made from these.
+pub data Trial { weather: Weather, seed: Int, x: i16, z: i16, ticks: i16 }
+
+pub fn Trial.sea(self) -> Sea { Sea.new(@weather.winds(), @seed) }
+pub fn Trial.place(self) -> Vec2<F64> { vec2(F64(@x), F64(@z)) * 0.037 }
+pub fn Trial.time(self) -> F64 { F64(@ticks) / 60.0 }
+
+// A wave that's too steep for circles, so that a sea of it is as near to folding as any can be.
+pub fn steep_wave(wavelength: F64, heading: F64, phase: F64 = 0.0) -> Wave {
+  amplitude = wavelength / 5.0
+  direction = vec2(heading.cos(), heading.sin())
+  Wave { direction, wavelength, period: 4.0, phase, amplitude, sway: amplitude }
+}

@@ -1,0 +1,79 @@
+// Adds up what the waves do to one point of the surface.
+part of seas
+
+// The quantities that follow the cosine of a wave's angle, and so are greatest at its crest.
+data CosineTerms {
+  height: F64 = 0.0,
+  flow: Vec2<F64> = vec2(0.0, 0.0),  // The velocity along the water.
+  // How much neighboring points are pushed together, as a symmetric matrix.
+  squeeze_xx: F64 = 0.0,
+  squeeze_xz: F64 = 0.0,
+  squeeze_zz: F64 = 0.0,
+}
+
+// Those that follow its sine, and so are greatest halfway between a crest and a trough.
+data SineTerms {
+  shift: Vec2<F64> = vec2(0.0, 0.0),  // How far the point is from where it rests.
+  tilt: Vec2<F64> = vec2(0.0, 0.0),   // The slope, if points weren't shifted.
+  climb: F64 = 0.0,                   // The upward velocity.
+}
+
+CosineTerms is vector
+SineTerms is vector
+
+// A wave at one moment, with all that doesn't depend on the place worked out.
+data Train { cycles_per_meter: Vec2<F64>, phase: F64, cosine: CosineTerms, sine: SineTerms }
+
+fn Wave.at(self, time: Finite) -> Train {
+  wavenumber = tau / @wavelength
+  frequency = tau / @period
+  Train {
+    cycles_per_meter: @direction / @wavelength,
+    phase: @phase - time.floor_mod(@period) / @period,
+    cosine: CosineTerms {
+      height: @amplitude,
+      flow: @direction * (@sway * frequency),
+      squeeze_xx: @squeeze() * @direction.x * @direction.x,
+      squeeze_xz: @squeeze() * @direction.x * @direction.y,
+      squeeze_zz: @squeeze() * @direction.y * @direction.y,
+    },
+    sine: SineTerms {
+      shift: @direction * -@sway,
+      tilt: @direction * (-@amplitude * wavenumber),
+      climb: @amplitude * frequency,
+    },
+  }
+}
+
+// Drops the whole cycles, so that what's added to the angle later isn't lost in rounding.
+fn angle_of(cycles: F64) -> F64 { tau * (cycles - cycles.round_half_even()) }
+
+fn Train.angle_at(self, place: Vec2<F64>) -> F64 { angle_of(@cycles_per_meter.dot(place) + @phase) }
+
+data Motion { cosine: CosineTerms = CosineTerms {}, sine: SineTerms = SineTerms {} }
+
+inline fn Motion.add(edit self, train: Train, cosine: F64, sine: F64) {
+  @cosine += train.cosine * cosine
+  @sine += train.sine * sine
+}
+
+// The motion of the point that rests at `place + offset`. The two are kept apart so that a small
+// offset is still exact when the place is far from the origin.
+fn motion_at(trains: [Train], place: Vec2<F64>, offset: Vec2<F64>) -> Motion {
+  var motion = Motion {}
+  for train in trains {
+    angle = train.angle_at(place) + tau * train.cycles_per_meter.dot(offset)
+    motion.add(train, angle.cos(), angle.sin())
+  }
+
+  motion
+}
+
+// Turns a short step on the moving surface into the step between the same two points at rest. The
+// determinant is positive because the surface can't fold.
+fn Motion.unsqueeze(self, step: Vec2<F64>) -> Vec2<F64> {
+  xx = 1.0 - @cosine.squeeze_xx
+  zz = 1.0 - @cosine.squeeze_zz
+  xz = @cosine.squeeze_xz
+  vec2(zz * step.x + xz * step.y, xz * step.x + xx * step.y) / (xx * zz - xz * xz)
+}

@@ -1,0 +1,39 @@
+// The water at one moment, and what it's doing at any place.
+part of seas
+
+// Beyond this, an F64 can't tell apart two places that are a tenth of a millimeter apart.
+pub type Place = Vec2<F64> where it.x.abs() <= 1e12 and it.y.abs() <= 1e12
+
+// Make one for each frame, and use it for both the boats and the meshes.
+pub type Surface { trains: List<Train> }
+
+// A point on the surface.
+pub data Point {
+  position: Vec3<F64>,
+  normal: Vec3<F64>,    // This points out of the water, and has a length of 1.
+  velocity: Vec3<F64>,  // This is the water's own, which is much less than the speed of a crest.
+}
+
+// How much the surface rises for each meter along x, and along z.
+pub fn Point.slope(self) -> Vec2<F64> { -@normal.xz() / @normal.y }
+
+// Any time will do, in any order, and it may be negative.
+pub fn Sea.at(self, time: Finite) -> Surface {
+  Surface { trains: @waves.map(wave => wave.at(time)) }
+}
+
+// Finds where the waves have carried the water that rests at this place. Use it for something that
+// rides with the water, such as a leaf.
+pub fn Surface.follow(self, rest: Place) -> Point {
+  motion = motion_at(@trains, rest, Vec2.zero())
+  @point(rest + motion.sine.shift, motion)
+}
+
+fn Surface.point(self, place: Vec2<F64>, motion: Motion) -> Point {
+  slope = motion.unsqueeze(motion.sine.tilt)
+  Point {
+    position: vec3(place.x, motion.cosine.height, place.y),
+    normal: vec3(-slope.x, 1.0, -slope.y) / (1.0 + slope.length_squared()).sqrt(),
+    velocity: vec3(motion.cosine.flow.x, motion.sine.climb, motion.cosine.flow.y),
+  }
+}
