@@ -5,7 +5,7 @@
 
 pub module
 
-part src/waves, src/winds, src/steepness, src/motion, src/surface
+part src/waves, src/winds, src/steepness, src/motion, src/surface, src/search
 
 import math { tau }
 import random

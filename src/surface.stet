@@ -5,7 +5,7 @@ part of seas
 pub type Place = Vec2<F64> where it.x.abs() <= 1e12 and it.y.abs() <= 1e12
 
 // Make one for each frame, and use it for both the boats and the meshes.
-pub type Surface { trains: List<Train> }
+pub type Surface { trains: List<Train>, max_sway: F64 }
 
 // A point on the surface.
 pub data Point {
@@ -19,8 +19,16 @@ pub fn Point.slope(self) -> Vec2<F64> { -@normal.xz() / @normal.y }
 
 // Any time will do, in any order, and it may be negative.
 pub fn Sea.at(self, time: Finite) -> Surface {
-  Surface { trains: @waves.map(wave => wave.at(time)) }
+  Surface { trains: @waves.map(wave => wave.at(time)), max_sway: @max_sway() }
 }
+
+// Finds the point of the surface that's straight above or below this place.
+pub fn Surface.above(self, place: Place) -> Point {
+  @point(place, motion_above(@trains, place, @max_sway))
+}
+
+// How far the water at this place is above its still level.
+pub fn Surface.height(self, place: Place) -> F64 { @above(place).position.y }
 
 // Finds where the waves have carried the water that rests at this place. Use it for something that
 // rides with the water, such as a leaf.

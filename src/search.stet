@@ -1,0 +1,37 @@
+// Undoes the waves' sideways motion, to find which point they've carried over a fixed place.
+part of seas
+
+// How near the point has to come, as a share of the furthest that any point can move. Rounding
+// errors grow in the same proportion, and are thousands of times smaller.
+const search_tolerance = 1e-11
+
+// Each step multiplies the miss by max_rounded_squeeze at worst, so 243 steps are always enough.
+// It usually takes four or five.
+const max_search_steps = 300
+
+// A guess that the point rests at `offset` from the place. It's really carried to `miss` from it.
+data Guess { offset: Vec2<F64>, motion: Motion, miss: Vec2<F64> }
+
+fn Guess.of(trains: [Train], place: Vec2<F64>, offset: Vec2<F64>) -> Guess {
+  motion = motion_at(trains, place, offset)
+  Guess { offset, motion, miss: offset + motion.sine.shift }
+}
+
+fn motion_above(trains: [Train], place: Vec2<F64>, max_sway: F64) -> Motion {
+  var guess = Guess.of(trains, place, Vec2.zero())
+  for _ in 0..max_search_steps {
+    miss = guess.miss.length()
+    if miss <= search_tolerance * max_sway { return guess.motion }
+
+    // Newton's method is fast, but can overshoot near a sharp crest. Just stepping back by the miss
+    // is slow, but it's sure to get closer on a surface that can't fold.
+    newton = Guess.of(trains, place, guess.offset - guess.motion.unsqueeze(guess.miss))
+    guess = if newton.miss.length() <= max_squeeze * miss {
+      newton
+    } else {
+      Guess.of(trains, place, guess.offset - guess.miss)
+    }
+  }
+
+  panic("a surface that can't fold has a point above every place")
+}
