@@ -5,7 +5,7 @@
 
 pub module
 
-part src/waves, src/winds, src/steepness, src/motion, src/surface, src/search
+part src/waves, src/winds, src/steepness, src/motion, src/surface, src/search, src/foam
 
 import math { tau }
 import random
@@ -19,12 +19,16 @@ pub data Options {
   // At 1, points move in circles, and at 0 only up and down. A sea gets less than this if it could
   // otherwise fold over itself.
   steepness: Fraction = 1.0,
+  // A crest foams when its water accelerates downward by more than this share of gravity. Lower it
+  // for more foam.
+  foam_threshold: Fraction = 0.22,
 }
 
 // A set of waves. It never changes, so one Sea serves for all times.
 pub type Sea {
   // These are in order, longest first. A shader can draw the same water from them.
   pub readonly waves: List<Wave>,
+  foam_rule: FoamRule,
 } where cannot_fold(waves)
 
 // Makes the sea that these winds raise together. The seed picks one of the many that they could.
@@ -44,13 +48,14 @@ fn choose_waves(winds: [Wind], seed: Int, options: Options) -> List<Wave> {
 }
 
 fn Sea.of_waves(waves: [Wave], options: Options) -> Sea {
-  Sea { waves: with_safe_sway(waves.sorted_by(wave => -wave.wavelength), options.steepness) }
+  Sea {
+    waves: with_safe_sway(waves.sorted_by(wave => -wave.wavelength), options.steepness),
+    foam_rule: FoamRule { threshold: options.foam_threshold, crest_height: typical_height(waves) },
+  }
 }
 
 // The height that a forecast would give: from trough to crest, for the highest third of the waves.
-pub fn Sea.significant_height(self) -> F64 {
-  4.0 * @waves.sum(wave => wave.amplitude * wave.amplitude / 2.0).sqrt()
-}
+pub fn Sea.significant_height(self) -> F64 { 4.0 * typical_height(@waves) }
 
 // The water is never further than this above or below its still level.
 pub fn Sea.max_height(self) -> F64 { @waves.sum(wave => wave.amplitude) }

@@ -9,6 +9,7 @@ data CosineTerms {
   squeeze_xx: F64 = 0.0,
   squeeze_xz: F64 = 0.0,
   squeeze_zz: F64 = 0.0,
+  fall: F64 = 0.0,  // The downward acceleration in deep water, as a share of gravity.
 }
 
 // Those that follow its sine, and so are greatest halfway between a crest and a trough.
@@ -36,6 +37,7 @@ fn Wave.at(self, time: Finite) -> Train {
       squeeze_xx: @squeeze() * @direction.x * @direction.x,
       squeeze_xz: @squeeze() * @direction.x * @direction.y,
       squeeze_zz: @squeeze() * @direction.y * @direction.y,
+      fall: @amplitude * wavenumber,
     },
     sine: SineTerms {
       shift: @direction * -@sway,

@@ -5,13 +5,14 @@ part of seas
 pub type Place = Vec2<F64> where it.x.abs() <= 1e12 and it.y.abs() <= 1e12
 
 // Make one for each frame, and use it for both the boats and the meshes.
-pub type Surface { trains: List<Train>, max_sway: F64 }
+pub type Surface { trains: List<Train>, max_sway: F64, foam_rule: FoamRule }
 
 // A point on the surface.
 pub data Point {
   position: Vec3<F64>,
   normal: Vec3<F64>,    // This points out of the water, and has a length of 1.
   velocity: Vec3<F64>,  // This is the water's own, which is much less than the speed of a crest.
+  foam: F64,            // This is from 0, for clear water, to 1.
 }
 
 // How much the surface rises for each meter along x, and along z.
@@ -19,7 +20,11 @@ pub fn Point.slope(self) -> Vec2<F64> { -@normal.xz() / @normal.y }
 
 // Any time will do, in any order, and it may be negative.
 pub fn Sea.at(self, time: Finite) -> Surface {
-  Surface { trains: @waves.map(wave => wave.at(time)), max_sway: @max_sway() }
+  Surface {
+    trains: @waves.map(wave => wave.at(time)),
+    max_sway: @max_sway(),
+    foam_rule: @foam_rule,
+  }
 }
 
 // Finds the point of the surface that's straight above or below this place.
@@ -43,5 +48,6 @@ fn Surface.point(self, place: Vec2<F64>, motion: Motion) -> Point {
     position: vec3(place.x, motion.cosine.height, place.y),
     normal: vec3(-slope.x, 1.0, -slope.y) / (1.0 + slope.length_squared()).sqrt(),
     velocity: vec3(motion.cosine.flow.x, motion.sine.climb, motion.cosine.flow.y),
+    foam: @foam_rule.foam(motion.cosine.height, motion.cosine.fall),
   }
 }

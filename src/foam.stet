@@ -1,0 +1,24 @@
+// Decides where crests foam.
+//
+// A real crest breaks when its water accelerates downward by a large enough share of gravity. That
+// doesn't depend on the sway, so a storm whose steepness had to be reduced keeps all its foam.
+part of seas
+
+// How far past the threshold the foam is at its thickest.
+const foam_ramp = 0.12
+
+// Foam thins out below crest_height, or else ripples would whiten the troughs of the large waves.
+data FoamRule { threshold: F64, crest_height: F64 }
+
+fn FoamRule.foam(self, height: F64, fall: F64) -> F64 {
+  ramp(fall - @threshold, foam_ramp) * ramp(height, @crest_height)
+}
+
+// Rises from 0 to 1 as the value goes from 0 to `width`.
+fn ramp(value: F64, width: F64) -> F64 {
+  if value > 0.0 {
+    if value < width { value / width } else { 1.0 }
+  } else {
+    0.0
+  }
+}
