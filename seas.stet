@@ -5,7 +5,7 @@
 
 pub module
 
-part src/waves, src/winds, src/steepness, src/motion, src/surface, src/search, src/foam
+part src/waves, src/winds, src/steepness, src/motion, src/surface, src/search, src/foam, src/loops
 
 import math { tau }
 import random

@@ -1,0 +1,53 @@
+import ./model { Trial, is_close }
+
+fn is_whole(cycles: F64) -> Bool { cycles.is_near(cycles.round(), 1e-14 * (1.0 + cycles.abs())) }
+
+test "every wave completes whole cycles in any loop" (winds: List<Wind>, seed: Int, repeat: Loop) {
+  sea = Sea.looping(winds, seed, repeat, Options { waves_per_wind: 12 }) catch _ { return }
+  for wave in sea.waves {
+    across = wave.direction * (repeat.size / wave.wavelength)
+    expect is_whole(across.x) and is_whole(across.y) and across.length() > 0.99
+    expect is_whole(repeat.period / wave.period) and wave.period <= repeat.period
+  }
+}
+
+test "a looping sea has no seam and no jump" (trial: Trial, east: i8, south: i8, laps: i8) {
+  sea = Sea.looping(trial.weather.winds(), trial.seed, Loop { size: 91.7, period: 23.3 })
+  shift = vec2(F64(east), F64(south)) * 91.7
+  here = sea.at(trial.time()).above(trial.place())
+  there = sea.at(trial.time() + F64(laps) * 23.3).above(trial.place() + shift)
+  expect there.position.y.is_near(here.position.y, 1e-8) and there.foam.is_near(here.foam, 1e-6)
+  expect is_close(there.normal, here.normal, 1e-6) and is_close(there.velocity, here.velocity, 1e-6)
+}
+
+test "a large loop hardly changes the waves" (trial: Trial) {
+  free = trial.sea()
+  looped = Sea.looping(trial.weather.winds(), trial.seed, Loop { size: 1e7, period: 1e5 })
+  expect looped.significant_height().is_near(free.significant_height(), 1e-9)
+  for wave in looped.waves {
+    original = free.waves.first_where(other => other.phase == wave.phase) else panic("it's new")
+    expect (wave.direction - original.direction).length() < 1e-3
+    expect (wave.wavelength / original.wavelength).is_near(1.0, 1e-3)
+    expect (wave.period / original.period).is_near(1.0, 1e-3)
+  }
+}
+
+test "waves that end up alike are merged, and keep their energy" {
+  winds = [Wind { speed: 8.0, spread: 0.0 }]
+  looped = Sea.looping(winds, 1, Loop { size: 110.0, period: 30.0 })
+  expect looped.waves.size < 48
+  expect looped.significant_height().is_near(Sea.new(winds, 1).significant_height(), 1e-9)
+}
+
+test "waves that are too long or too slow are left out" {
+  winds = [Wind { speed: 20.0 }]
+  repeat = each(Loop { size: 20.0, period: 60.0 }, Loop { size: 900.0, period: 2.0 })
+  height = Sea.looping(winds, 1, repeat).significant_height()
+  expect 0.0 < height < Sea.new(winds, 1).significant_height() / 4.0
+}
+
+test "a loop that no wave fits is refused, unless there's no wave to fit" {
+  repeat = each(Loop { size: 0.1, period: 60.0 }, Loop { size: 100.0, period: 0.1 })
+  expect Sea.looping([Wind { speed: 10.0 }], 1, repeat) fails LoopTooSmall {}
+  expect Sea.looping([Wind { speed: 0.0 }], 1, repeat).waves.is_empty()
+}
