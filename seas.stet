@@ -5,7 +5,15 @@
 
 pub module
 
-part src/waves, src/winds, src/steepness, src/motion, src/surface, src/search, src/foam, src/loops
+part src/waves
+part src/winds
+part src/steepness
+part src/motion
+part src/surface
+part src/search
+part src/foam
+part src/loops
+part src/meshes
 
 import math { tau }
 import random

@@ -1,7 +1,7 @@
 // A plain version of the surface, from the textbook's formula, and seas to try it on.
 import math { tau }
 import vectors { Vec2, Vec3, vec2, vec3 }
-import ../seas { Sea, Wave, Wind }
+import ../seas { Mesh, Sea, Wave, Wind }
 
 // Where the waves have carried the point that rests at `rest`.
 pub fn carried(waves: [Wave], rest: Vec2<F64>, time: F64) -> Vec3<F64> {
@@ -43,4 +43,12 @@ pub fn steep_wave(wavelength: F64, heading: F64, phase: F64 = 0.0) -> Wave {
   amplitude = wavelength / 5.0
   direction = vec2(heading.cos(), heading.sin())
   Wave { direction, wavelength, period: 4.0, phase, amplitude, sway: amplitude }
+}
+
+// The area that each triangle covers as seen from above. It's negative if it has turned over.
+pub fn facing_areas(mesh: Mesh) -> List<F64> {
+  mesh.triangles.map(triangle => {
+    [a, b, c] = triangle.map(index => mesh.vertices[index].position) else panic("it has 3 corners")
+    (b - a).cross(c - a).y / 2.0
+  })
 }

@@ -23,12 +23,19 @@ CosineTerms is vector
 SineTerms is vector
 
 // A wave at one moment, with all that doesn't depend on the place worked out.
-data Train { cycles_per_meter: Vec2<F64>, phase: F64, cosine: CosineTerms, sine: SineTerms }
+data Train {
+  wavelength: F64,
+  cycles_per_meter: Vec2<F64>,
+  phase: F64,
+  cosine: CosineTerms,
+  sine: SineTerms,
+}
 
 fn Wave.at(self, time: Finite) -> Train {
   wavenumber = tau / @wavelength
   frequency = tau / @period
   Train {
+    wavelength: @wavelength,
     cycles_per_meter: @direction / @wavelength,
     phase: @phase - time.floor_mod(@period) / @period,
     cosine: CosineTerms {

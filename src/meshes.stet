@@ -1,0 +1,82 @@
+// Triangle meshes of the surface.
+part of seas
+
+// A mesh's vertices have to be numbered by u32s.
+pub type CellCount = Int where 1 <= it <= 65_535
+
+// Square cells, in `columns` along x and `rows` along z. `corner` has the least x and z.
+pub data Grid { corner: Place, spacing: Length, columns: CellCount, rows: CellCount }
+
+pub data Mesh {
+  spacing: F64,
+  // The corners of the cells, row by row, each where the waves have carried it.
+  vertices: List<Point>,
+  // Each has three indexes into `vertices`, which run counterclockwise as seen from above.
+  triangles: List<[u32; 3]>,
+}
+
+// A wave with fewer vertices than this would flicker as it crossed them. With under two, it would
+// look like a longer wave that isn't there.
+const min_spacings_per_wave = 4.0
+
+fn fits_spacing(wavelength: F64, spacing: F64) -> Bool {
+  wavelength >= min_spacings_per_wave * spacing
+}
+
+// The sea that a mesh with this spacing shows. It has the same waves, apart from those that are too
+// short. Float a boat on it to match a coarse mesh, or to spare a large ship the ripples.
+pub fn Sea.for_spacing(self, spacing: Length) -> Sea {
+  Sea { ..self, waves: @waves.filter(wave => fits_spacing(wave.wavelength, spacing)) }
+}
+
+fn Surface.trains_for(self, spacing: F64) -> List<Train> {
+  @trains.filter(train => fits_spacing(train.wavelength, spacing))
+}
+
+// Makes a mesh of the waves that are long enough for the grid's spacing.
+pub fn Surface.mesh(self, grid: Grid) -> Mesh {
+  Mesh {
+    spacing: grid.spacing,
+    vertices: @follow_grid(@trains_for(grid.spacing), grid),
+    triangles: grid_triangles(grid.columns, grid.rows),
+  }
+}
+
+// Lists the grid's vertices that have foam, as places for spray. Unlike a mesh, it uses every wave.
+pub fn Surface.whitecaps(self, grid: Grid) -> List<Point> {
+  @follow_grid(@trains, grid).filter(point => point.foam > 0.0)
+}
+
+fn Surface.follow_grid(self, trains: [Train], grid: Grid) -> List<Point> {
+  var points = List<Point>()
+  for row in 0..=grid.rows {
+    for column in 0..=grid.columns {
+      rest = grid.corner + vec2(F64(column), F64(row)) * grid.spacing
+      motion = motion_at(trains, rest, Vec2.zero())
+      points.push(@point(rest + motion.sine.shift, motion))
+    }
+  }
+
+  points
+}
+
+fn grid_triangles(columns: CellCount, rows: CellCount) -> List<[u32; 3]> {
+  var triangles = List<[u32; 3]>()
+  for row in 0..rows {
+    for column in 0..columns {
+      near = row * (columns + 1) + column
+      far = near + columns + 1
+      corners = [u32(near), u32(far), u32(far + 1), u32(near + 1)]
+      triangles.extend(split_cell(corners, column, row))
+    }
+  }
+
+  triangles
+}
+
+// Cuts a cell in two. Its corners run counterclockwise, from the one with the least x and z. The
+// diagonals alternate, so that the mesh has no grain for crests to line up with.
+fn split_cell(corners: [u32; 4], column: Size, row: Size) -> [[u32; 3]; 2] {
+  [a, b, c, d] = corners
+  if (column + row) % 2 == 0 { [[a, b, c], [a, c, d]] } else { [[a, b, d], [b, c, d]] }
+}

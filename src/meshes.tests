@@ -1,0 +1,74 @@
+import ./model { Trial, carried, facing_areas, is_close, steep_wave }
+
+test "a mesh has just the waves of four spacings or more" (trial: Trial, size: u8) {
+  sea = trial.sea()
+  spacing = 0.05 * F64(1.04).powi(size)
+  kept = sea.waves.filter(wave => wave.wavelength / spacing >= 4.0)
+  mesh = sea.at(trial.time()).mesh(Grid { corner: trial.place(), spacing, columns: 8, rows: 2 })
+  expect mesh.vertices.size == 27 and mesh.spacing == spacing
+  for index, vertex in mesh.vertices {
+    rest = trial.place() + vec2(F64(index % 9), F64(index / 9)) * spacing
+    expect is_close(vertex.position, carried(kept, rest, trial.time()), 1e-9)
+  }
+}
+
+test "a wave of exactly four spacings is kept, and a shorter one isn't" {
+  sea = Sea.of_waves([steep_wave(3.999, 0.0), steep_wave(4.0, 0.0)], Options {})
+  expect sea.for_spacing(1.0).waves == [sea.waves[0]]
+  mesh = sea.at(0.0).mesh(Grid { corner: vec2(0.0, 0.0), spacing: 1.0, columns: 1, rows: 1 })
+  expect mesh.vertices[0].position.y == 0.8
+}
+
+test "a boat floats on the mesh that the player sees" (trial: Trial) {
+  sea = trial.sea()
+  spacing = each(0.125, 2.0)
+  mesh = sea.at(trial.time()).mesh(Grid { corner: trial.place(), spacing, columns: 4, rows: 3 })
+
+  // The finer of the two meshes has every wave.
+  afloat = (if spacing == 0.125 { sea } else { sea.for_spacing(spacing) }).at(trial.time())
+  for vertex in mesh.vertices {
+    point = afloat.above(vertex.position.xz())
+    expect is_close(point.position, vertex.position, 1e-8) and point.foam.is_near(vertex.foam, 1e-6)
+    expect is_close(point.normal, vertex.normal, 1e-6)
+    expect is_close(point.velocity, vertex.velocity, 1e-6)
+  }
+}
+
+test "the triangles cover each cell once, and face up" {
+  grid = Grid { corner: vec2(0.0, 0.0), spacing: 2.0, columns: each(1..5), rows: each(1..5) }
+  mesh = Sea.new([], 1).at(0.0).mesh(grid)
+  expect facing_areas(mesh) == List.filled(2 * grid.columns * grid.rows, 2.0)
+
+  // Two triangles that overlapped in a cell would run along one of its sides in the same direction.
+  sides = mesh.triangles.flat_map(t => [(t[0], t[1]), (t[1], t[2]), (t[2], t[0])])
+  expect Set.of(sides).size == sides.size
+}
+
+test "no triangle turns over on the steepest waves" (shapes: [(u8, u8, u8); 2], is_alone: Bool) {
+  waves = shapes.map(((length, heading, phase)) => {
+    steep_wave(4.0 + F64(length) / 16.0, F64(heading) / 40.0, F64(phase) / 256.0)
+  })
+
+  surface = Sea.of_waves(waves[..2 - Int(is_alone)], Options {}).at(0.0)
+  mesh = surface.mesh(Grid { corner: vec2(0.0, 0.0), spacing: 1.0, columns: 24, rows: 24 })
+  expect facing_areas(mesh).all(area => area > 0.0)
+}
+
+test "a mesh of a looping sea's tile meets itself at the edges" {
+  sea = Sea.looping([Wind { speed: 7.0 }], 1, Loop { size: 48.0, period: 20.0 })
+  mesh = sea.at(3.0).mesh(Grid { corner: vec2(5.0, 7.0), spacing: 3.0, columns: 16, rows: 16 })
+  positions = mesh.vertices.map(vertex => vertex.position)
+  for i in 0..=16 {
+    expect is_close(positions[17 * i] + vec3(48.0, 0.0, 0.0), positions[17 * i + 16], 1e-12)
+    expect is_close(positions[i] + vec3(0.0, 0.0, 48.0), positions[17 * 16 + i], 1e-12)
+  }
+}
+
+test "whitecaps are the grid's foaming points, however coarse it is" {
+  surface = Sea.new([Wind { speed: 15.0 }], 1).at(2.0)
+  found = surface.whitecaps(Grid { corner: vec2(0.0, 0.0), spacing: 9.0, columns: 29, rows: 19 })
+  points = List.filled_by(600, i => surface.follow(vec2(F64(i % 30), F64(i / 30)) * 9.0))
+  foaming = points.filter(point => point.foam > 0.0)
+  expect found.size == foaming.size and found.size > 0
+  for i, point in found { expect is_close(point.position, foaming[i].position, 1e-9) }
+}
