@@ -14,6 +14,7 @@ part src/search
 part src/foam
 part src/loops
 part src/meshes
+part src/rings
 
 import math { tau }
 import random

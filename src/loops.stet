@@ -48,10 +48,6 @@ fn Loop.cycles_across(self, wave: Wave) -> (Int, Int) {
   (nearest_whole(cycles.x), nearest_whole(cycles.y))
 }
 
-fn nearest_whole(cycles: F64) -> Int {
-  cycles.round().to_int() else panic("no loop is over 1e12 times as long as a wave")
-}
-
 // Returns none if the wave would complete no cycles in space, or none in time.
 fn Loop.fit(self, wave: Wave, cycles: (Int, Int)) -> Wave? {
   if cycles == (0, 0) { return none }

@@ -37,36 +37,61 @@ fn Surface.trains_for(self, spacing: F64) -> List<Train> {
 pub fn Surface.mesh(self, grid: Grid) -> Mesh {
   Mesh {
     spacing: grid.spacing,
-    vertices: @follow_grid(@trains_for(grid.spacing), grid),
+    vertices: @grid_points(@trains_for(grid.spacing), grid),
     triangles: grid_triangles(grid.columns, grid.rows),
   }
 }
 
 // Lists the grid's vertices that have foam, as places for spray. Unlike a mesh, it uses every wave.
 pub fn Surface.whitecaps(self, grid: Grid) -> List<Point> {
-  @follow_grid(@trains, grid).filter(point => point.foam > 0.0)
+  @grid_points(@trains, grid).filter(point => point.foam > 0.0)
 }
 
-fn Surface.follow_grid(self, trains: [Train], grid: Grid) -> List<Point> {
+fn Surface.grid_points(self, trains: [Train], grid: Grid) -> List<Point> {
+  xs = List.filled_by(grid.columns + 1, column => grid.corner.x + F64(column) * grid.spacing)
+  zs = List.filled_by(grid.rows + 1, row => grid.corner.y + F64(row) * grid.spacing)
+  @follow_grid(trains, xs, zs, Fade { steady: trains.size, cells: 1 })
+}
+
+// All but the first `steady` waves shrink to nothing over this many cells at a grid's edges.
+data Fade { steady: Size, cells: Size }
+
+// How much is left of a fading wave on one of a grid's columns or rows.
+fn Fade.strength(self, line: Size, line_count: Size) -> F64 {
+  ramp(F64(min(line, line_count - 1 - line)), F64(@cells))
+}
+
+// Follows the point that rests at each x on each z.
+fn Surface.follow_grid(self, trains: [Train], xs: [F64], zs: [F64], fade: Fade) -> List<Point> {
   var points = List<Point>()
-  for row in 0..=grid.rows {
-    for column in 0..=grid.columns {
-      rest = grid.corner + vec2(F64(column), F64(row)) * grid.spacing
-      motion = motion_at(trains, rest, Vec2.zero())
-      points.push(@point(rest + motion.sine.shift, motion))
+  for row, z in zs {
+    for column, x in xs {
+      strength = min(fade.strength(column, xs.size), fade.strength(row, zs.size))
+      var motion = Motion {}
+      for index, train in trains {
+        angle = train.angle_at(vec2(x, z))
+        share = if index < fade.steady { 1.0 } else { strength }
+        motion.add(train, share * angle.cos(), share * angle.sin())
+      }
+
+      points.push(@point(vec2(x, z) + motion.sine.shift, motion))
     }
   }
 
   points
 }
 
+fn vertex_index(columns: CellCount, column: Size, row: Size) -> u32 {
+  u32(row * (columns + 1) + column)
+}
+
 fn grid_triangles(columns: CellCount, rows: CellCount) -> List<[u32; 3]> {
   var triangles = List<[u32; 3]>()
   for row in 0..rows {
     for column in 0..columns {
-      near = row * (columns + 1) + column
-      far = near + columns + 1
-      corners = [u32(near), u32(far), u32(far + 1), u32(near + 1)]
+      near = vertex_index(columns, column, row)
+      far = vertex_index(columns, column, row + 1)
+      corners = [near, far, far + 1, near + 1]
       triangles.extend(split_cell(corners, column, row))
     }
   }

@@ -8,6 +8,10 @@ pub type Length = F64 where 1e-3 <= it <= 1e9
 pub type Finite = F64 where it.is_finite()
 pub type Fraction = F64 where 0.0 <= it <= 1.0
 
+fn nearest_whole(ratio: F64) -> Int {
+  ratio.round().to_int() else panic("the ranges keep a ratio of two lengths under 1e16")
+}
+
 // With angle = tau * (direction · rest / wavelength - time / period + phase), a wave lifts the
 // point that rests at `rest` by amplitude * cos(angle), and moves it along its direction by
 // -sway * sin(angle). That's a circle when the sway equals the amplitude.

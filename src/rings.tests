@@ -1,0 +1,78 @@
+import ./model { Trial, carried, facing_areas, is_close, steep_wave }
+
+type Corner = (u64, u64, u64)
+
+fn exact(position: Vec3<F64>) -> Corner {
+  (position.x.bits(), position.y.bits(), position.z.bits())
+}
+
+// Counts the sides that no other triangle runs back along, between exactly the same two positions.
+fn open_sides(meshes: [Mesh]) -> Int {
+  var sides = Set<(Corner, Corner)>()
+  for mesh in meshes {
+    for triangle in mesh.triangles {
+      corners = triangle.map(index => exact(mesh.vertices[index].position))
+      for i in 0..3 { sides.add((corners[i], corners[(i + 1) % 3])) }
+    }
+  }
+
+  sides.count(((from, to)) => not sides.has((to, from)))
+}
+
+fn small_sea(trial: Trial) -> Sea {
+  Sea.new(trial.weather.winds(), trial.seed, Options { waves_per_wind: 9 })
+}
+
+test "the levels have no crack between them" (trial: Trial, is_wider: Bool) {
+  set_time_limit(120s)
+  cells = if is_wider { 36 } else { 32 }
+  rings = Rings { center: trial.place(), spacing: 0.3, cells, levels: 3 }
+
+  // Only the rim of the last level is open.
+  expect open_sides(small_sea(trial).at(trial.time()).rings(rings)) == 4 * cells
+}
+
+test "the levels fit together at the ends of every range" {
+  sea = Sea.new([Wind { speed: 12.0 }], 1, Options { waves_per_wind: 6, shortest_wavelength: 1e-3 })
+  rings = Rings { center: vec2(1e12, -1e12), spacing: each(1e-3, 1e9), cells: 32, levels: 32 }
+  meshes = sea.at(1e300).rings(rings)
+  expect open_sides(meshes) == 4 * 32
+  expect meshes.all(mesh => mesh.vertices.all(vertex => vertex.normal.is_finite()))
+}
+
+test "the levels cover their square once, around the center" (x: i8, z: i8) {
+  center = vec2(F64(x), F64(z)) / 8.0
+  meshes = Sea.new([], 1).at(0.0).rings(Rings { center, spacing: 0.5, cells: 32, levels: 3 })
+  areas = meshes.flat_map(mesh => facing_areas(mesh))
+  expect areas.all(area => area > 0.0) and areas.sum() == 64.0 * 64.0
+  expect meshes.map(mesh => mesh.spacing) == [0.5, 1.0, 2.0]
+  for mesh in meshes {
+    middle = mesh.vertices[mesh.vertices.size / 2].position.xz()
+    expect (middle - center).max_abs_component() <= mesh.spacing
+  }
+}
+
+test "a level has the waves for its spacing, apart from its faded edge" (trial: Trial) {
+  sea = small_sea(trial)
+  rings = Rings { center: trial.place(), spacing: 0.3, cells: 32, levels: 3 }
+  at_rest = Sea.new([], 1).at(0.0).rings(rings)
+  for level, mesh in sea.at(trial.time()).rings(rings) {
+    kept = sea.waves.filter(wave => wave.wavelength >= 4.0 * mesh.spacing)
+    inside = if level == 2 { 0 } else { 4 }
+    for i in inside..=32 - inside {
+      for index in [33 * i + i, 33 * i + 32 - i] {
+        rest = at_rest[level].vertices[index].position.xz()
+        expect is_close(mesh.vertices[index].position, carried(kept, rest, trial.time()), 1e-9)
+      }
+    }
+  }
+}
+
+// Waves of 4 to 8 spacings fade, and the longer ones bend the merged triangles at the edge.
+test "no triangle turns over where levels meet" (length: u8, heading: u8, phase: u8) {
+  wave = steep_wave(4.0 + F64(length) / 24.0, F64(heading) / 40.0, F64(phase) / 256.0)
+  surface = Sea.of_waves([wave], Options {}).at(0.0)
+  for mesh in surface.rings(Rings { center: vec2(0.0, 0.0), spacing: 1.0, cells: 32, levels: 2 }) {
+    expect facing_areas(mesh).all(area => area > 0.0)
+  }
+}
