@@ -28,9 +28,9 @@ pub data Options {
   // At 1, points move in circles, and at 0 only up and down. A sea gets less than this if it could
   // otherwise fold over itself.
   steepness: Fraction = 1.0,
-  // A crest foams when its water accelerates downward by more than this share of gravity. Lower it
-  // for more foam.
-  foam_threshold: Fraction = 0.22,
+  // In a sea that's 1 m high, a crest foams when its water accelerates downward by more than this
+  // share of gravity. A higher sea needs less. Lower it for more foam.
+  foam_threshold: Fraction = 0.26,
 }
 
 // A set of waves. It never changes, so one Sea serves for all times.
@@ -59,12 +59,12 @@ fn choose_waves(winds: [Wind], seed: Int, options: Options) -> List<Wave> {
 fn Sea.of_waves(waves: [Wave], options: Options) -> Sea {
   Sea {
     waves: with_safe_sway(waves.sorted_by(wave => -wave.wavelength), options.steepness),
-    foam_rule: FoamRule { threshold: options.foam_threshold, crest_height: typical_height(waves) },
+    foam_rule: FoamRule.new(options.foam_threshold, significant_height_of(waves)),
   }
 }
 
 // The height that a forecast would give: from trough to crest, for the highest third of the waves.
-pub fn Sea.significant_height(self) -> F64 { 4.0 * typical_height(@waves) }
+pub fn Sea.significant_height(self) -> F64 { significant_height_of(@waves) }
 
 // The water is never further than this above or below its still level.
 pub fn Sea.max_height(self) -> F64 { @waves.sum(wave => wave.amplitude) }

@@ -8,10 +8,17 @@ part of seas
 const foam_ramp = 0.12
 
 // Foam thins out below crest_height, or else ripples would whiten the troughs of the large waves.
-data FoamRule { threshold: F64, crest_height: F64 }
+data FoamRule { threshold: F64, roughness: F64, crest_height: F64 }
+
+// A gale's waves are much larger than a breeze's, but hardly steeper. The roughness stands in for
+// the wind that tears at their crests, and its fourth root was chosen by eye.
+fn FoamRule.new(threshold: Fraction, significant_height: F64) -> FoamRule {
+  roughness = significant_height.sqrt().sqrt()
+  FoamRule { threshold, roughness, crest_height: significant_height / 4.0 }
+}
 
 fn FoamRule.foam(self, height: F64, fall: F64) -> F64 {
-  ramp(fall - @threshold, foam_ramp) * ramp(height, @crest_height)
+  ramp(fall * @roughness - @threshold, foam_ramp) * ramp(height, @crest_height)
 }
 
 // Rises from 0 to 1 as the value goes from 0 to `width`.

@@ -9,7 +9,9 @@ fn foam_cover(speed: Speed, options: Options = Options {}) -> F64 {
 
 test "a stronger wind makes more foam, but most of the sea stays clear" {
   expect foam_cover(0.0) == 0.0 and foam_cover(1.5) == 0.0
-  expect 0.0 < foam_cover(5.0) < foam_cover(25.0) < 0.15
+  expect 0.0 < foam_cover(5.0) < 0.01
+  expect 0.02 < foam_cover(10.0) < 0.07
+  expect 0.1 < foam_cover(25.0) < 0.22  // Real seas have about 22% at this speed.
 }
 
 test "a lower threshold makes more foam" {
@@ -29,13 +31,14 @@ test "a steep wave foams at its crest, and a gentle one doesn't" {
 
 test "there's foam just where raised water falls fast" (trial: Trial) {
   sea = trial.sea()
+  threshold = 0.26 / sea.significant_height().pow(0.25)
   for step in 0..20 {
     time = trial.time() + F64(step)
     heights = [-1e-3, 0.0, 1e-3].map(delay => carried(sea.waves, trial.place(), time + delay).y)
     fall = (2.0 * heights[1] - heights[0] - heights[2]) / 1e-6 / 9.81
     foam = sea.at(time).follow(trial.place()).foam
     expect 0.0 <= foam <= 1.0
-    if heights[1] < -1e-9 or fall < 0.219 { expect foam == 0.0 }
-    if heights[1] > 1e-9 and fall > 0.221 { expect foam > 0.0 }
+    if heights[1] < -1e-9 or fall < threshold - 0.001 { expect foam == 0.0 }
+    if heights[1] > 1e-9 and fall > threshold + 0.001 { expect foam > 0.0 }
   }
 }

@@ -27,7 +27,7 @@ pub data Wave {
 // How long a wave takes to pass. In deep water, that depends only on its length.
 fn natural_period(wavelength: F64) -> F64 { (tau * wavelength / gravity).sqrt() }
 
-// The root mean square of the height, over all places and times.
-fn typical_height(waves: [Wave]) -> F64 {
-  waves.sum(wave => wave.amplitude * wave.amplitude / 2.0).sqrt()
+// Four times the root mean square of the height, over all places and times.
+fn significant_height_of(waves: [Wave]) -> F64 {
+  4.0 * waves.sum(wave => wave.amplitude * wave.amplitude / 2.0).sqrt()
 }
