@@ -14,8 +14,10 @@ part src/search
 part src/foam
 part src/loops
 part src/meshes
+part src/grids
 part src/rings
 
+import arrays
 import math { tau }
 import random
 import vectors { Vec2, Vec3, vec2, vec3 }

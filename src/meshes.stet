@@ -53,34 +53,6 @@ fn Surface.grid_points(self, trains: [Train], grid: Grid) -> List<Point> {
   @follow_grid(trains, xs, zs, Fade { steady: trains.size, cells: 1 })
 }
 
-// All but the first `steady` waves shrink to nothing over this many cells at a grid's edges.
-data Fade { steady: Size, cells: Size }
-
-// How much is left of a fading wave on one of a grid's columns or rows.
-fn Fade.strength(self, line: Size, line_count: Size) -> F64 {
-  ramp(F64(min(line, line_count - 1 - line)), F64(@cells))
-}
-
-// Follows the point that rests at each x on each z.
-fn Surface.follow_grid(self, trains: [Train], xs: [F64], zs: [F64], fade: Fade) -> List<Point> {
-  var points = List<Point>()
-  for row, z in zs {
-    for column, x in xs {
-      strength = min(fade.strength(column, xs.size), fade.strength(row, zs.size))
-      var motion = Motion {}
-      for index, train in trains {
-        angle = train.angle_at(vec2(x, z))
-        share = if index < fade.steady { 1.0 } else { strength }
-        motion.add(train, share * angle.cos(), share * angle.sin())
-      }
-
-      points.push(@point(vec2(x, z) + motion.sine.shift, motion))
-    }
-  }
-
-  points
-}
-
 fn vertex_index(columns: CellCount, column: Size, row: Size) -> u32 {
   u32(row * (columns + 1) + column)
 }
