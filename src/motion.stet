@@ -66,13 +66,21 @@ inline fn Motion.add(edit self, train: Train, cosine: F64, sine: F64) {
   @sine += train.sine * sine
 }
 
+// Sines and cosines are taken for this many waves at once, so that they can use vectors.
+const batch_size = 16
+
 // The motion of the point that rests at `place + offset`. The two are kept apart so that a small
 // offset is still exact when the place is far from the origin.
-fn motion_at(trains: [Train], place: Vec2<F64>, offset: Vec2<F64>) -> Motion {
+simd fn motion_at(trains: [Train], place: Vec2<F64>, offset: Vec2<F64>) -> Motion {
   var motion = Motion {}
-  for train in trains {
-    angle = train.angle_at(place) + tau * train.cycles_per_meter.dot(offset)
-    motion.add(train, angle.cos(), angle.sin())
+  for batch in trains.chunks(batch_size) {
+    var angles = [0.0; batch_size], cosines = [0.0; batch_size], sines = [0.0; batch_size]
+    for k, train in batch {
+      angles[k] = train.angle_at(place) + tau * train.cycles_per_meter.dot(offset)
+    }
+
+    for k in 0..batch_size { (cosines[k], sines[k]) = (angles[k].cos(), angles[k].sin()) }
+    for k, train in batch { motion.add(train, cosines[k], sines[k]) }
   }
 
   motion
