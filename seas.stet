@@ -59,6 +59,7 @@ fn choose_waves(winds: [Wind], seed: Int, options: Options) -> List<Wave> {
 }
 
 fn Sea.of_waves(waves: [Wave], options: Options) -> Sea {
+  // allow(slow-guard): It's one pass over the waves, when a sea is made.
   Sea {
     waves: with_safe_sway(waves.sorted_by(wave => -wave.wavelength), options.steepness),
     foam_rule: FoamRule.new(options.foam_threshold, significant_height_of(waves)),

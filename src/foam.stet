@@ -18,11 +18,16 @@ fn FoamRule.new(threshold: Fraction, significant_height: F64) -> FoamRule {
 }
 
 fn FoamRule.foam(self, height: F64, fall: F64) -> F64 {
+  claim 0.0 <= result <= 1.0
+  claim if height <= 0.0 { result == 0.0 }
+
   ramp(fall * @roughness - @threshold, foam_ramp) * ramp(height, @crest_height)
 }
 
 // Rises from 0 to 1 as the value goes from 0 to `width`.
 fn ramp(value: F64, width: F64) -> F64 {
+  claim 0.0 <= result <= 1.0
+
   if value > 0.0 {
     if value < width { value / width } else { 1.0 }
   } else {

@@ -29,10 +29,14 @@ simd fn Surface.follow_grid(
   zs: [F64],
   fade: Fade,
 ) -> List<Point> {
+  claim result.size == xs.size * zs.size
+
   strips = xs.chunks(lanes).map(strip => trains.map(train => train.strip_angles(strip)))
   var points = List<Point>(), row_angles = List<Vec2<F64>>()
   points.reserve(xs.size * zs.size)
   for row, z in zs {
+    invariant points.size == row * xs.size
+
     row_angles.clear()
     for train in trains {
       angle = angle_of(train.cycles_per_meter.y * z + train.phase)
@@ -41,6 +45,8 @@ simd fn Surface.follow_grid(
 
     row_strength = fade.strength(row, zs.size)
     for strip, strip_angles in strips {
+      invariant points.size == row * xs.size + min(strip * lanes, xs.size)
+
       first = strip * lanes
       var strengths = [0.0; lanes]
       for k in 0..lanes {
@@ -49,6 +55,8 @@ simd fn Surface.follow_grid(
 
       motions = strip_motions(trains, strip_angles, row_angles, fade.steady, strengths)
       for k in 0..min(lanes, xs.size - first) {
+        invariant points.size == row * xs.size + first + k
+
         points.push(@point(vec2(xs[first + k], z) + motions[k].sine.shift, motions[k]))
       }
     }

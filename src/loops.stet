@@ -28,7 +28,7 @@ pub fn Sea.looping(winds: [Wind], seed: Int, repeat: Loop, options: Options = Op
 // Waves that end up alike would stay in step forever, and might cancel out. So they become one wave
 // that has the energy of them all.
 fn Loop.fit_all(self, waves: [Wave]) -> List<Wave> {
-  var by_cycles = Map<(Int, Int), Wave>()
+  var by_cycles = Map<(Whole, Whole), Wave>()
   for wave in waves {
     cycles = @cycles_across(wave)
     fitted = @fit(wave, cycles) else continue
@@ -43,17 +43,34 @@ fn Loop.fit_all(self, waves: [Wave]) -> List<Wave> {
 }
 
 // The nearest whole numbers to the cycles that a wave completes across the tile, along x and z.
-fn Loop.cycles_across(self, wave: Wave) -> (Int, Int) {
+fn Loop.cycles_across(self, wave: Wave) -> (Whole, Whole) {
   cycles = wave.direction * (@size / wave.wavelength)
   (nearest_whole(cycles.x), nearest_whole(cycles.y))
 }
 
 // Returns none if the wave would complete no cycles in space, or none in time.
-fn Loop.fit(self, wave: Wave, cycles: (Int, Int)) -> Wave? {
+fn Loop.fit(self, wave: Wave, cycles: (Whole, Whole)) -> Wave? {
+  claim if result is some(fitted) {
+    is_nearly(fitted.direction.x * @size / fitted.wavelength, cycles.0)
+      and is_nearly(fitted.direction.y * @size / fitted.wavelength, cycles.1)
+  }
+
+  claim if result is some(fitted) {
+    spec repeats = nearest_whole(@period / natural_period(fitted.wavelength))
+    repeats >= 1 and is_nearly(@period / fitted.period, repeats)
+  }
+
   if cycles == (0, 0) { return none }
   across = vec2(F64(cycles.0), F64(cycles.1))
-  wavelength = @size / across.length()
-  repeats = (@period / natural_period(wavelength)).round()
-  if repeats < 1.0 { return none }
-  Wave { ..wave, direction: across / across.length(), wavelength, period: @period / repeats }
+  count = across.length()
+  prove 0.9 <= count <= 2e16
+  wavelength = @size / count
+  repeats = nearest_whole(@period / natural_period(wavelength))
+  if repeats < 1 { return none }
+  Wave { ..wave, direction: across / count, wavelength, period: @period / F64(repeats) }
+}
+
+// Whether a number of cycles is this whole number, apart from rounding.
+spec fn is_nearly(cycles: F64, whole: Whole) -> Bool {
+  (cycles - F64(whole)).abs() <= 1e-14 * (1.0 + F64(whole).abs())
 }

@@ -15,6 +15,10 @@ pub data Mesh {
   triangles: List<[u32; 3]>,
 }
 
+spec fn is_within(triangle: [u32; 3], vertex_count: Int) -> Bool {
+  triangle[0] < vertex_count and triangle[1] < vertex_count and triangle[2] < vertex_count
+}
+
 // A wave with fewer vertices than this would flicker as it crossed them. With under two, it would
 // look like a longer wave that isn't there.
 const min_spacings_per_wave = 4.0
@@ -26,15 +30,24 @@ fn fits_spacing(wavelength: F64, spacing: F64) -> Bool {
 // The sea that a mesh with this spacing shows. It has the same waves, apart from those that are too
 // short. Float a boat on it to match a coarse mesh, or to spare a large ship the ripples.
 pub fn Sea.for_spacing(self, spacing: Length) -> Sea {
+  claim identical(result.waves, @waves.filter(wave => wave.wavelength >= 4.0 * spacing))
+
+  // allow(slow-guard): It's one more pass over the waves.
   Sea { ..self, waves: @waves.filter(wave => fits_spacing(wave.wavelength, spacing)) }
 }
 
 fn Surface.trains_for(self, spacing: F64) -> List<Train> {
+  claim identical(result, @trains.filter(train => train.wavelength >= 4.0 * spacing))
+
   @trains.filter(train => fits_spacing(train.wavelength, spacing))
 }
 
 // Makes a mesh of the waves that are long enough for the grid's spacing.
 pub fn Surface.mesh(self, grid: Grid) -> Mesh {
+  claim result.vertices.size == (grid.columns + 1) * (grid.rows + 1)
+  claim result.triangles.size == 2 * grid.columns * grid.rows
+  claim every triangle in result.triangles { is_within(triangle, result.vertices.size) }
+
   Mesh {
     spacing: grid.spacing,
     vertices: @grid_points(@trains_for(grid.spacing), grid),
@@ -58,6 +71,9 @@ fn vertex_index(columns: CellCount, column: Size, row: Size) -> u32 {
 }
 
 fn grid_triangles(columns: CellCount, rows: CellCount) -> List<[u32; 3]> {
+  claim result.size == 2 * columns * rows
+  claim every triangle in result { is_within(triangle, (columns + 1) * (rows + 1)) }
+
   var triangles = List<[u32; 3]>()
   for row in 0..rows {
     for column in 0..columns {

@@ -14,10 +14,17 @@ pub data Rings { center: Place, spacing: Length, cells: RingCells = 64, levels: 
 // Returns a mesh for each level, finest first. Where two meet, their vertices are exactly the same.
 // The levels follow the center in whole cells, so the water doesn't swim as the viewer moves.
 pub fn Surface.rings(self, rings: Rings) -> List<Mesh> {
+  claim result.size == rings.levels
+  claim every mesh in result {
+    every triangle in mesh.triangles { is_within(triangle, mesh.vertices.size) }
+  }
+
   List.filled_by(rings.levels, level => @ring(rings, level))
 }
 
 fn Surface.ring(self, rings: Rings, level: Size) -> Mesh {
+  claim every triangle in result.triangles { is_within(triangle, result.vertices.size) }
+
   spacing = rings.spacing_at(level)
   (first_column, first_row) = rings.first_lines(level)
 
@@ -51,6 +58,8 @@ fn Rings.hole(self, level: Size) -> (Int, Int)? {
 }
 
 fn Rings.triangles(self, level: Size) -> List<[u32; 3]> {
+  claim every triangle in result { is_within(triangle, (@cells + 1) * (@cells + 1)) }
+
   hole = @hole(level)
   var triangles = List<[u32; 3]>()
   for row in 0..@cells {

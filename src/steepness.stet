@@ -27,5 +27,13 @@ fn with_safe_sway(waves: [Wave], wanted: Fraction) -> List<Wave> {
 
 // `circles` is the total squeeze that the waves would have at a steepness of 1.
 fn safe_steepness(wanted: Fraction, circles: F64) -> F64 {
+  claim if 0.0 <= circles <= 1e30 {
+    0.0 <= result <= wanted + 1e-12 and result * circles <= 0.9 + 1e-12
+  }
+
+  // It's only reduced when it has to be, and then no further than it has to be.
+  claim if wanted * circles <= 0.9 { result == wanted }
+  claim if 0.0 <= circles <= 1e30 and result != wanted { result * circles >= 0.9 - 1e-12 }
+
   if wanted * circles <= max_squeeze { wanted } else { max_squeeze / circles }
 }

@@ -8,8 +8,13 @@ pub type Length = F64 where 1e-3 <= it <= 1e9
 pub type Finite = F64 where it.is_finite()
 pub type Fraction = F64 where 0.0 <= it <= 1.0
 
-fn nearest_whole(ratio: F64) -> Int {
-  ratio.round().to_int() else panic("the ranges keep a ratio of two lengths under 1e16")
+const max_ratio = 10_000_000_000_000_000
+
+type Whole = Int where -max_ratio <= it <= max_ratio
+
+fn nearest_whole(ratio: F64) -> Whole {
+  ratio.round().to_int(-max_ratio, max_ratio)
+    else panic("the ranges keep a ratio of lengths or of periods under 1e16")
 }
 
 // With angle = tau * (direction · rest / wavelength - time / period + phase), a wave lifts the
