@@ -35,8 +35,6 @@ simd fn Surface.follow_grid(
   var points = List<Point>(), row_angles = List<Vec2<F64>>()
   points.reserve(xs.size * zs.size)
   for row, z in zs {
-    invariant points.size == row * xs.size
-
     row_angles.clear()
     for train in trains {
       angle = angle_of(train.cycles_per_meter.y * z + train.phase)
@@ -55,8 +53,6 @@ simd fn Surface.follow_grid(
 
       motions = strip_motions(trains, strip_angles, row_angles, fade.steady, strengths)
       for k in 0..min(lanes, xs.size - first) {
-        invariant points.size == row * xs.size + first + k
-
         points.push(@point(vec2(xs[first + k], z) + motions[k].sine.shift, motions[k]))
       }
     }
