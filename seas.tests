@@ -22,3 +22,10 @@ test "with no wind, the sea is flat" {
   sea = Sea.new([], 1)
   expect sea.significant_height() == 0.0 and sea.max_height() == 0.0 and sea.max_sway() == 0.0
 }
+
+// Players and saved games share only a seed, so a change to these numbers is a change to their
+// seas.
+test "a seed's sea doesn't drift between machines or versions" {
+  point = Sea.new([breeze], 7).at(12.5).above(vec2(30.0, -4.0))
+  expect point.position.y == 0.3637787593269938
+}

@@ -1,0 +1,48 @@
+// Tries sizes that are too slow for the ordinary tests, through the calls that a user has.
+import seas { Grid, Loop, Mesh, Options, Rings, Sea, Surface, Wind }
+import vectors { vec2 }
+
+data Broken { rule: Text }
+
+fn check(holds: Bool, rule: Str) {
+  if not holds { fail Broken { rule } }
+}
+
+fn faces_up(mesh: Mesh) -> Bool {
+  mesh.triangles.all(triangle => {
+    [a, b, c] = triangle
+    corner = mesh.vertices[a].position
+    (mesh.vertices[b].position - corner).cross(mesh.vertices[c].position - corner).y > 0.0
+  })
+}
+
+// Tries about 200 vertices, from all over the mesh.
+fn matches_heights(mesh: Mesh, surface: Surface) -> Bool {
+  for index in 0..mesh.vertices.size by mesh.vertices.size / 200 + 1 {
+    position = mesh.vertices[index].position
+    if not surface.height(position.xz()).is_near(position.y, 1e-7) { return false }
+  }
+
+  true
+}
+
+fn main() {
+  winds = [Wind { speed: 35.0, spread: 0.1 }, Wind { speed: 12.0, direction: 0.8 }]
+  corner = vec2(-5e4, 3e4)
+  time = 365.0 * 86_400.0
+
+  surface = Sea.new(winds, 1).at(time)
+  for (columns, rows) in [(512, 512), (65_535, 1), (1, 65_535)] {
+    mesh = surface.mesh(Grid { corner, spacing: 0.125, columns, rows })
+    check(faces_up(mesh), "a large mesh doesn't fold")
+    check(matches_heights(mesh, surface), "a large mesh matches the heights")
+  }
+
+  levels = surface.rings(Rings { center: corner, spacing: 0.125, cells: 128, levels: 32 })
+  check(levels.all(faces_up), "no level of detail folds")
+
+  options = Options { waves_per_wind: 10_000 }
+  crowded = Sea.looping(winds, 1, Loop { size: 4096.0, period: 600.0 }, options)
+  mesh = crowded.at(time).mesh(Grid { corner, spacing: 0.1, columns: 16, rows: 16 })
+  check(matches_heights(mesh, crowded.at(time + 600.0)), "thousands of waves loop together")
+}
