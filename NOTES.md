@@ -13,3 +13,13 @@
 5. No crack shows between two levels of detail.
 6. The same winds, seed and options give every player the same sea.
 7. Slopes and velocities are those of the surface itself, and foam is only on crests.
+
+## Other rules
+- The water is deep, gravity is 9.81 m/s², and each wind has blown long enough to raise its full sea (the Pierson-Moskowitz spectrum). There's no shore, depth or fetch.
+- Steepness is reduced once the waves together could push neighboring points more than 90% of the way to each other. That counts every crest as meeting head on, whatever its direction.
+- A wind whose waves would all be shorter than `shortest_wavelength` raises none. By default, that's a wind under about 0.55 m/s.
+- Each wind's waves depend on its position in the list. Adding a wind at the end leaves the others' waves alone, apart from their steepness.
+- Fitting a wave to a loop changes its length, heading and period a little, which can take it past `shortest_wavelength` or its wind's spread. Waves that end up alike become one, with their total energy.
+- Foam depends only on the present moment, so it leaves no trail. A higher sea has more of it, and the steepness doesn't affect it. A coarse mesh has less, since it lacks the short waves.
+- In each ring but the last, the waves that the next ring lacks fade out over the outer eighth of its width on each side. Normals there ignore the slight slope that the fade adds.
+- A ring's `vertices` are its whole grid, including those in its hole, which no triangle uses.
