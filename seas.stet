@@ -17,7 +17,6 @@ part src/meshes
 part src/grids
 part src/rings
 
-import arrays
 import math { tau }
 import random
 import vectors { Vec2, Vec3, vec2, vec3 }

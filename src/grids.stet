@@ -114,7 +114,9 @@ inline fn strip_motions(
 
   var motions = [Motion {}; lanes]
   for k in 0..lanes {
-    motions[k] = Motion.of_terms(arrays.map(sums, sum => sum[k]))
+    var terms = [0.0; 12]
+    for term in 0..12 { terms[term] = sums[term][k] }
+    motions[k] = Motion.of_terms(terms)
   }
 
   motions
