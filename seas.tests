@@ -1,3 +1,5 @@
+import ./src/model { steep_wave }
+
 const breeze = Wind { speed: 8.0, direction: 0.5 }
 
 test "the seed decides the sea" (seed: i32) {
@@ -21,6 +23,52 @@ test "waves are listed longest first" {
 test "with no wind, the sea is flat" {
   sea = Sea.new([], 1)
   expect sea.significant_height() == 0.0 and sea.max_height() == 0.0 and sea.max_sway() == 0.0
+}
+
+// The loop is large enough to keep every wave, at very nearly its own length.
+fn made_each_way(options: Options) -> Sea {
+  if each(false, true) {
+    Sea.looping([breeze], 1, Loop { size: 1e7, period: 1e5 }, options)
+  } else {
+    Sea.new([breeze], 1, options)
+  }
+}
+
+test "a sea has as many waves as were asked for" {
+  count = each(1, 5, 100)
+  expect made_each_way(Options { waves_per_wind: count }).waves.size == count
+}
+
+test "a sea's waves reach down to the shortest that was asked for, and no further" {
+  shortest = each(0.01, 0.5, 6.0)
+  sea = made_each_way(Options { waves_per_wind: 200, shortest_wavelength: shortest })
+  expect 0.9999 * shortest <= sea.waves[199].wavelength <= 1.05 * shortest
+}
+
+test "a sea has the steepness that was asked for, looping or not" {
+  steepness = each(0.0, 0.3)
+  waves = made_each_way(Options { steepness }).waves
+  expect waves.size == 48 and waves.all(wave => wave.sway == steepness * wave.amplitude)
+}
+
+test "a sea foams as readily as was asked for, looping or not" {
+  foam_threshold = each(0.0, 1.0)
+  surface = made_each_way(Options { foam_threshold }).at(0.0)
+  found = surface.whitecaps(Grid { corner: vec2(0.0, 0.0), spacing: 7.3, columns: 19, rows: 19 })
+
+  // With no threshold, it's most of the half that's above still water.
+  expect if foam_threshold == 0.0 { 120 < found.size < 200 } else { found.is_empty() }
+}
+
+test "the bounds for culling are reached where all the waves line up" {
+  waves = [steep_wave(3.0, 0.0), steep_wave(10.0, 0.0), steep_wave(70.0, 0.0)]
+  whole = Sea.of_waves(waves, Options {})
+  sea = whole.for_spacing(each(0.5, 1.0))
+
+  // They all start at a crest here, and have the same period of 4 s.
+  rest = vec2(0.0, 0.0)
+  expect sea.at(0.0).follow(rest).position.y.is_near(sea.max_height(), 1e-12)
+  expect sea.at(1.0).follow(rest).position.x.is_near(sea.max_sway(), 1e-12)
 }
 
 // Players and saved games share only a seed, so a change to these numbers is a change to their

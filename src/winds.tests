@@ -36,4 +36,9 @@ test "a calm raises no waves" {
   expect raised_by(Wind { speed: each(0.0, 1e-200, 0.5) }).is_empty()
 }
 
+test "the lightest wind that raises waves is about 0.55 m/s" {
+  expect Sea.new([Wind { speed: 0.54 }], 1).waves.is_empty()
+  expect Sea.new([Wind { speed: 0.56 }], 1).waves.size == 48
+}
+
 expect natural_period(100.0).is_near(8.0, 0.01)
