@@ -77,3 +77,72 @@ test "a seed's sea doesn't drift between machines or versions" {
   point = Sea.new([breeze], 7).at(12.5).above(vec2(30.0, -4.0))
   expect point.position.y == 0.3637787593269938
 }
+
+// Changes with any bit of any number, and with their order.
+fn fingerprint(numbers: [F64]) -> Text {
+  var hash = u64(0)
+  for number in numbers {
+    mixed = (hash ^ number.bits()) *% 0x9e37_79b9_7f4a_7c15
+    hash = mixed ^ (mixed >> 29)
+  }
+
+  hash.hex(16)
+}
+
+fn wave_numbers(wave: Wave) -> List<F64> {
+  Wave { direction, wavelength, period, phase, amplitude, sway } = wave
+  [direction.x, direction.y, wavelength, period, phase, amplitude, sway]
+}
+
+fn point_numbers(point: Point) -> List<F64> {
+  [point.position, point.normal, point.velocity].flat_map(v => [v.x, v.y, v.z]) + [point.foam]
+}
+
+// The calm raises no waves, but still takes up its position in the list.
+const mixed_winds: List<Wind> = [
+  Wind { speed: 14.0, direction: -2.0, spread: 0.4 },
+  Wind { speed: 0.0 },
+  Wind { speed: 6.0, direction: 7.0 },
+  breeze,
+]
+
+const unusual = Options {
+  waves_per_wind: 21,
+  shortest_wavelength: 1.5,
+  steepness: 0.2,
+  foam_threshold: 0.1,
+}
+
+// This one drops some waves, merges others, and leaves some with equal lengths to be put in order.
+const small_loop = Loop { size: 60.0, period: 17.0 }
+
+fn wave_print(sea: Sea) -> Text { fingerprint(sea.waves.flat_map(wave_numbers)) }
+
+test "the waves of several winds don't drift" {
+  expect wave_print(Sea.new(mixed_winds, 7)) == "b9e055a909ae874a"
+  expect wave_print(Sea.new(mixed_winds, Int.min_value(), unusual)) == "320aeec83a48ea10"
+}
+
+test "the waves of a looping sea don't drift" {
+  expect wave_print(Sea.looping(mixed_winds, 7, small_loop)) == "ae484aa29223f9ee"
+  expect wave_print(Sea.looping(mixed_winds, Int.min_value(), small_loop, unusual))
+    == "0b3460f9d1a4699f"
+}
+
+test "the points and meshes of a sea don't drift" {
+  surface = Sea.new(mixed_winds, 7).at(-4321.5)
+  places = List.filled_by(200, i => vec2(F64(i) * 13.7, F64(i) * -5.1))
+  grid = Grid { corner: vec2(-80.0, 31.0), spacing: 0.7, columns: 21, rows: 14 }
+  levels = surface.rings(Rings { center: vec2(9.0, -200.0), spacing: 0.4, cells: 32, levels: 2 })
+  expect fingerprint(places.flat_map(place => point_numbers(surface.above(place))))
+    == "d9781835a942aaa3"
+  expect fingerprint(places.flat_map(rest => point_numbers(surface.follow(rest))))
+    == "17cf9f82fafdbcf8"
+  expect fingerprint(surface.mesh(grid).vertices.flat_map(point_numbers)) == "0a3677f4866d0594"
+  expect fingerprint(levels.flat_map(mesh => mesh.vertices.flat_map(point_numbers)))
+    == "2698a758fe472642"
+}
+
+test "a seed's high bits count too" {
+  expect Sea.new([breeze], 7).waves != Sea.new([breeze], 7 + (1 << each(31, 32, 53, 62))).waves
+}

@@ -45,4 +45,9 @@ fn main() {
   crowded = Sea.looping(winds, 1, Loop { size: 4096.0, period: 600.0 }, options)
   mesh = crowded.at(time).mesh(Grid { corner, spacing: 0.1, columns: 16, rows: 16 })
   check(matches_heights(mesh, crowded.at(time + 600.0)), "thousands of waves loop together")
+
+  // The ordinary tests pin a seed's sea too, but they don't run the code as it's built for a game.
+  heights = mesh.vertices.map(vertex => vertex.position.y)
+  check(heights.sum() == -1194.5421204910836, "a built mesh doesn't drift")
+  check(surface.height(corner) == -6.512594890778745, "a built height doesn't drift")
 }
