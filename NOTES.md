@@ -21,5 +21,6 @@
 - Each wind's waves depend on its position in the list. Adding a wind at the end leaves the others' waves alone, apart from their steepness.
 - Fitting a wave to a loop changes its length, heading and period a little, which can take it past `shortest_wavelength` or its wind's spread. Waves that end up alike become one, with their total energy.
 - Foam depends only on the present moment, so it leaves no trail. A higher sea has more of it, and the steepness doesn't affect it. A coarse mesh has less, since it lacks the short waves.
+- Foam starts where the water's downward acceleration, as a share of gravity, times the fourth root of the sea's significant height in meters, passes `foam_threshold`. It's at its thickest 0.12 above that. Below a quarter of the significant height it thins in proportion, to none at still water.
 - In each ring but the last, the waves that the next ring lacks fade out over the outer eighth of its width on each side. Normals there ignore the slight slope that the fade adds.
 - A ring's `vertices` are its whole grid, including those in its hole, which no triangle uses.

@@ -42,3 +42,40 @@ test "there's foam just where raised water falls fast" (trial: Trial) {
     if heights[1] > 1e-9 and fall > threshold + 0.001 { expect foam > 0.0 }
   }
 }
+
+// The rule in NOTES.md, worked out from the waves alone.
+fn plain_foam(waves: [Wave], threshold: F64, rest: Vec2<F64>, time: F64) -> F64 {
+  sea_height = (8.0 * waves.sum(wave => wave.amplitude.powi(2))).sqrt()
+  height = carried(waves, rest, time).y
+  fall = waves.sum(wave => carried([wave], rest, time).y * tau / wave.wavelength)
+  breaking = (fall * sea_height.pow(0.25) - threshold) / 0.12
+  breaking.clamp(0.0, 1.0) * (4.0 * height / sea_height).clamp(0.0, 1.0)
+}
+
+test "foam is as thick as the plain formula says" (trial: Trial, percent: u8) {
+  foam_threshold = F64(percent % 40) / 100.0
+  sea = Sea.new(trial.weather.winds(), trial.seed, Options { foam_threshold })
+  surface = sea.at(trial.time())
+  for step in 0..30 {
+    rest = trial.place() + vec2(7.1, 3.3) * F64(step)
+    expected = plain_foam(sea.waves, foam_threshold, rest, trial.time())
+    expect surface.follow(rest).foam.is_near(expected, 1e-7)
+  }
+}
+
+test "foam thickens as a crest falls faster, and thins toward still water" {
+  // This sea is 1 m high, and water that's h above still level falls at h times gravity.
+  wave = Wave { ..steep_wave(tau, 0.0), amplitude: F64(0.125).sqrt() }
+  (foam_threshold, height, foam) = each(
+    (0.27, 0.26, 0.0),
+    (0.27, 0.3, 0.25),
+    (0.27, 0.33, 0.5),
+    (0.2, 0.33, 1.0),
+    (0.0, 0.2, 0.8),
+    (0.0, 0.125, 0.5),
+    (0.0, 0.06, 0.5 * 0.24),
+  )
+
+  surface = Sea.of_waves([wave], Options { foam_threshold }).at(0.0)
+  expect surface.follow(vec2((height / wave.amplitude).acos(), 0.0)).foam.is_near(foam, 1e-9)
+}
