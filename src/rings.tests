@@ -68,6 +68,41 @@ test "a level has the waves for its spacing, apart from its faded edge" (trial: 
   }
 }
 
+test "short waves fade evenly over the outer eighth of a level" (trial: Trial, extra: u8) {
+  sea = small_sea(trial)
+  cells = each(32 + 4 * (Int(extra) % 8), 64)
+  rings = Rings { center: trial.place(), spacing: 0.3, cells, levels: 2 }
+  mesh = sea.at(trial.time()).rings(rings)[0]
+  at_rest = Sea.new([], 1).at(0.0).rings(rings)[0]
+  steady = sea.waves.filter(wave => wave.wavelength >= 8.0 * 0.3)
+  fading = sea.waves.filter(wave => 4.0 * 0.3 <= wave.wavelength < 8.0 * 0.3)
+
+  // These lines cross all four sides and all four corners.
+  for i in 0..=cells {
+    for (column, row) in [(i, i), (i, cells - i), (i, cells / 2), (cells / 2, i), (i, 2)] {
+      index = row * (cells + 1) + column
+      rest = at_rest.vertices[index].position
+      from_edge = min(min(column, cells - column), min(row, cells - row))
+      strength = min(F64(from_edge) / F64(cells / 8), 1.0)
+      ripple = carried(fading, rest.xz(), trial.time()) - rest
+      expected = carried(steady, rest.xz(), trial.time()) + ripple * strength
+      expect is_close(mesh.vertices[index].position, expected, 1e-9)
+    }
+  }
+}
+
+// A step in the shading would show the seam as plainly as a crack.
+test "where levels meet, they agree on normals, velocities and foam too" (trial: Trial) {
+  rings = Rings { center: trial.place(), spacing: 0.3, cells: 32, levels: 2 }
+  [fine, coarse] = small_sea(trial).at(trial.time()).rings(rings) else panic("it has 2 levels")
+  by_position = Map.of(coarse.vertices, vertex => (exact(vertex.position), vertex))
+  for i in 0..=32 by 2 {
+    for index in [i, 33 * i, 33 * i + 32, 33 * 32 + i] {
+      expect by_position.get(exact(fine.vertices[index].position)) == fine.vertices[index]
+    }
+  }
+}
+
 // Waves of 4 to 8 spacings fade, and the longer ones bend the merged triangles at the edge.
 test "no triangle turns over where levels meet" (length: u8, heading: u8, phase: u8) {
   wave = steep_wave(4.0 + F64(length) / 24.0, F64(heading) / 40.0, F64(phase) / 256.0)
@@ -75,4 +110,14 @@ test "no triangle turns over where levels meet" (length: u8, heading: u8, phase:
   for mesh in surface.rings(Rings { center: vec2(0.0, 0.0), spacing: 1.0, cells: 32, levels: 2 }) {
     expect facing_areas(mesh).all(area => area > 0.0)
   }
+}
+
+test "no triangle turns over where fading waves cross others" (shapes: [(u8, u8, u8); 3]) {
+  waves = shapes.map(((length, heading, phase)) => {
+    steep_wave(4.0 + F64(length) / 24.0, F64(heading) / 40.0, F64(phase) / 256.0)
+  })
+
+  surface = Sea.of_waves(waves, Options {}).at(0.0)
+  meshes = surface.rings(Rings { center: vec2(0.0, 0.0), spacing: 1.0, cells: 32, levels: 2 })
+  expect facing_areas(meshes[0]).all(area => area > 0.0)
 }
