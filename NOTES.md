@@ -4,6 +4,7 @@
 - **What gives way when "steepness is reduced"?** Here it's the sideways motion of every wave, by one factor, so the circles become upright ellipses. Heights are left as the wind made them.
 - **How short is "too short" for a mesh?** Here it's under four spacings. Two would be enough in theory, but such waves flicker as they cross the vertices.
 - **What should a loop do with a wave that's too long or too slow for it?** Here a wave that would complete less than half a cycle is left out, so a small loop has a lower sea than its wind would raise. If no wave fits at all, the loop is refused.
+- **Should a mesh be refused when it's too fine for its distance from the origin?** The types allow a spacing of 1 mm at 1e12 m, where a float's steps are as wide as a squeezed cell. There rounding can turn a triangle over, against rule 2, if the sea is one steepest wave (20,000 like winds in a tiny loop made one). None has turned over within 1e14 spacings of the origin, which is every place for a spacing of 1 cm or more. Such a mesh is still made, since the spec says "any place" and ordinary seas were fine there.
 
 ## Rules that must always hold
 1. A boat floats on the water that the player sees: the height above a spot is that of the surface point which the waves have carried there.

@@ -54,6 +54,15 @@ test "no triangle turns over on the steepest waves" (shapes: [(u8, u8, u8); 2], 
   expect facing_areas(mesh).all(area => area > 0.0)
 }
 
+// Past this, rounding is as wide as a squeezed cell. NOTES.md has that as an open question.
+test "no triangle turns over as far as 1e14 spacings from the origin" (length: u8, heading: u8) {
+  (far, spacing) = each((1e11, 1e-3), (1e12, 1e-2))
+  wave = steep_wave(spacing * (4.0 + F64(length) / 4.0), F64(heading) / 40.0)
+  surface = Sea.of_waves([wave], Options {}).at(0.0)
+  mesh = surface.mesh(Grid { corner: vec2(far, -far), spacing, columns: 16, rows: 16 })
+  expect facing_areas(mesh).all(area => area > 0.0)
+}
+
 test "a mesh of a looping sea's tile meets itself at the edges" {
   sea = Sea.looping([Wind { speed: 7.0 }], 1, Loop { size: 48.0, period: 20.0 })
   mesh = sea.at(3.0).mesh(Grid { corner: vec2(5.0, 7.0), spacing: 3.0, columns: 16, rows: 16 })
