@@ -16,6 +16,7 @@ part src/loops
 part src/meshes
 part src/grids
 part src/rings
+part proofs/steepness
 
 import math { tau }
 import random
@@ -40,9 +41,13 @@ pub type Sea {
   pub readonly waves: List<Wave>,
   foam_rule: FoamRule,
 } where cannot_fold(waves)
+  // Wherever the crests meet, neighboring points keep nearly a tenth of the distance between them.
+  claim total_squeeze(@waves) <= 0.901
 
 // Makes the sea that these winds raise together. The seed picks one of the many that they could.
 pub fn Sea.new(winds: [Wind], seed: Int, options: Options = Options {}) -> Sea {
+  claim never panics except [check_ranges]
+
   Sea.of_waves(choose_waves(winds, seed, options), options)
 }
 
@@ -58,6 +63,8 @@ fn choose_waves(winds: [Wind], seed: Int, options: Options) -> List<Wave> {
 }
 
 fn Sea.of_waves(waves: [Wave], options: Options) -> Sea {
+  check_ranges(waves)
+
   // allow(slow-guard): It's one pass over the waves, when a sea is made.
   Sea {
     waves: with_safe_sway(waves.sorted_by(wave => -wave.wavelength), options.steepness),

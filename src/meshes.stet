@@ -31,6 +31,9 @@ fn fits_spacing(wavelength: F64, spacing: F64) -> Bool {
 // short. Float a boat on it to match a coarse mesh, or to spare a large ship the ripples.
 pub fn Sea.for_spacing(self, spacing: Length) -> Sea {
   claim identical(result.waves, @waves.filter(wave => wave.wavelength >= 4.0 * spacing))
+  claim never panics
+
+  proof fewer_waves_squeeze_less(@waves, 4.0 * spacing)
 
   // allow(slow-guard): It's one more pass over the waves.
   Sea { ..self, waves: @waves.filter(wave => fits_spacing(wave.wavelength, spacing)) }

@@ -14,15 +14,43 @@ const max_rounded_squeeze = 0.901
 
 fn Wave.squeeze(self) -> F64 { tau * @sway / @wavelength }
 
+// Claims use this. It doesn't call Wave.squeeze, so that one slip can't change both.
+spec fn total_squeeze(waves: [Wave]) -> F64 {
+  waves.sum(wave => (tau * wave.sway / wave.wavelength).abs())
+}
+
+// The total squeeze that the waves would have at a steepness of 1.
+spec fn circle_squeeze(waves: [Wave]) -> F64 {
+  waves.sum(wave => tau * wave.amplitude / wave.wavelength)
+}
+
 fn cannot_fold(waves: [Wave]) -> Bool {
+  claim result == (total_squeeze(waves) <= 0.901)
+
   waves.sum(wave => wave.squeeze().abs()) <= max_rounded_squeeze
 }
 
 // Gives each wave the wanted share of its amplitude as its sway, or less if that could fold.
 fn with_safe_sway(waves: [Wave], wanted: Fraction) -> List<Wave> {
+  proved require are_in_range(waves)
+
+  claim total_squeeze(result) <= 0.901
+
+  // Nothing but the sway changes, and that's what was wanted whenever it's safe.
+  claim result.size == waves.size
+  claim every i, wave in result { identical(wave, Wave { ..waves[i], sway: wave.sway }) }
+  claim if wanted * circle_squeeze(waves) <= 0.9 {
+    every wave in result { wave.sway == wanted * wave.amplitude }
+  }
+
   circles = waves.sum(wave => tau * wave.amplitude / wave.wavelength)
   steepness = safe_steepness(wanted, circles)
-  waves.map(wave => Wave { ..wave, sway: steepness * wave.amplitude })
+  swaying = waves.map(wave => Wave { ..wave, sway: steepness * wave.amplitude })
+  proof circles_are_finite(waves)
+  prove identical(circles, circle_squeeze(waves))
+  prove 0.0 <= circles <= 1e30
+  proof squeeze_scales(waves, swaying, steepness)
+  swaying
 }
 
 // `circles` is the total squeeze that the waves would have at a steepness of 1.

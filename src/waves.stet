@@ -29,6 +29,29 @@ pub data Wave {
   sway: F64,
 }
 
+// The prover can't follow the powers and logarithms that waves come from, so its proofs start from
+// this check. The ranges are far wider than any winds reach, and the count than any memory holds.
+fn check_ranges(waves: [Wave]) {
+  claim are_in_range(waves)
+
+  if waves.size > max_wave_count or not waves.all(wave => wave.is_in_range()) {
+    panic("the ranges of the winds and options keep the waves in theirs")
+  }
+}
+
+const max_wave_count = 100_000_000_000
+
+fn Wave.is_in_range(self) -> Bool {
+  1e-4 <= @wavelength <= 1e10
+    and 0.0 <= @amplitude <= 1e12
+    and @direction.x.abs() <= 2.0
+    and @direction.y.abs() <= 2.0
+}
+
+spec fn are_in_range(waves: [Wave]) -> Bool {
+  waves.size <= max_wave_count and every wave in waves { wave.is_in_range() }
+}
+
 // How long a wave takes to pass. In deep water, that depends only on its length.
 fn natural_period(wavelength: F64) -> F64 { (tau * wavelength / gravity).sqrt() }
 
