@@ -63,6 +63,14 @@ fn choose_waves(winds: [Wind], seed: Int, options: Options) -> List<Wave> {
 }
 
 fn Sea.of_waves(waves: [Wave], options: Options) -> Sea {
+  claim every wave in waves {
+    any kept in result.waves { is_swayed(kept, wave) }
+  }
+
+  claim every kept in result.waves {
+    any wave in waves { is_swayed(kept, wave) }
+  }
+
   check_ranges(waves)
 
   // allow(slow-guard): It's one pass over the waves, when a sea is made.

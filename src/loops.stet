@@ -19,6 +19,16 @@ pub LoopTooSmall is Shown {
 // complete less than half a cycle is left out, so a small loop has a lower sea.
 pub fn Sea.looping(winds: [Wind], seed: Int, repeat: Loop, options: Options = Options {}) -> Sea
     fails LoopTooSmall {
+  claim if succeeds {
+    every wave in result.waves { repeat.is_repeated_by(wave) }
+  }
+
+  // No wave that fits is lost, and the loop is refused only if there were waves and none fits.
+  spec raised = choose_waves(winds, seed, options)
+  claim if succeeds { repeat.keeps_all_that_fit(raised, result.waves) }
+  claim fails == (raised.size > 0 and every wave in raised { not repeat.has_room_for(wave) })
+  claim never panics except [check_ranges]
+
   chosen = choose_waves(winds, seed, options)
   fitted = repeat.fit_all(chosen)
   if fitted.is_empty() and not chosen.is_empty() { fail LoopTooSmall {} }
@@ -28,8 +38,21 @@ pub fn Sea.looping(winds: [Wind], seed: Int, repeat: Loop, options: Options = Op
 // Waves that end up alike would stay in step forever, and might cancel out. So they become one wave
 // that has the energy of them all.
 fn Loop.fit_all(self, waves: [Wave]) -> List<Wave> {
-  var by_cycles = Map<(Whole, Whole), Wave>()
-  for wave in waves {
+  claim every wave in result { @is_repeated_by(wave) }
+  claim @keeps_all_that_fit(waves, result)
+  claim (result.size == 0) == every wave in waves { not @has_room_for(wave) }
+  claim never panics except [check_ranges]
+
+  check_ranges(waves)
+  var by_cycles = Map<Cycles, Wave>()
+  for done, wave in waves {
+    invariant every cycles, fitted in by_cycles { @completes(fitted, cycles) }
+    invariant every earlier in waves[..done] {
+      if @has_room_for(earlier) { by_cycles.has(@nearest_cycles(earlier)) }
+    }
+
+    invariant by_cycles.size == 0 or any earlier in waves[..done] { @has_room_for(earlier) }
+
     cycles = @cycles_across(wave)
     fitted = @fit(wave, cycles) else continue
     if edit by_cycles.get(cycles) is some(same) {
@@ -42,35 +65,101 @@ fn Loop.fit_all(self, waves: [Wave]) -> List<Wave> {
   by_cycles.values()
 }
 
-// The nearest whole numbers to the cycles that a wave completes across the tile, along x and z.
-fn Loop.cycles_across(self, wave: Wave) -> (Whole, Whole) {
+// How many cycles a wave completes across the tile, along x and z.
+type Cycles = (Whole, Whole)
+
+fn Loop.cycles_across(self, wave: Wave) -> Cycles {
+  proved require wave.is_in_range()
+
+  claim result == @nearest_cycles(wave)
+  claim @can_hold(result)
+  claim never panics
+
   cycles = wave.direction * (@size / wave.wavelength)
+  prove cycles.x.abs() <= 3e4 * @size and cycles.y.abs() <= 3e4 * @size
   (nearest_whole(cycles.x), nearest_whole(cycles.y))
 }
 
 // Returns none if the wave would complete no cycles in space, or none in time.
-fn Loop.fit(self, wave: Wave, cycles: (Whole, Whole)) -> Wave? {
-  claim if result is some(fitted) {
-    is_nearly(fitted.direction.x * @size / fitted.wavelength, cycles.0)
-      and is_nearly(fitted.direction.y * @size / fitted.wavelength, cycles.1)
-  }
+fn Loop.fit(self, wave: Wave, cycles: Cycles) -> Wave? {
+  proved require @can_hold(cycles)
 
+  claim if result is some(fitted) { @completes(fitted, cycles) }
   claim if result is some(fitted) {
     spec repeats = nearest_whole(@period / natural_period(fitted.wavelength))
     repeats >= 1 and is_nearly(@period / fitted.period, repeats)
   }
 
+  claim (result is not none) == @has_time_for(cycles)
+  claim never panics
+
   if cycles == (0, 0) { return none }
   across = vec2(F64(cycles.0), F64(cycles.1))
   count = across.length()
   prove 0.9 <= count <= 2e16
+  prove count <= 1e5 * @size
   wavelength = @size / count
+  prove 1e-6 <= wavelength <= 2e9
+  prove 1e-4 <= natural_period(wavelength) <= 1e5
   repeats = nearest_whole(@period / natural_period(wavelength))
   if repeats < 1 { return none }
+  proof divides_evenly(@size, cycles.0, count)
+  proof divides_evenly(@size, cycles.1, count)
+  prove is_nearly(@period / (@period / F64(repeats)), repeats)
   Wave { ..wave, direction: across / count, wavelength, period: @period / F64(repeats) }
+}
+
+// Whether the wave completes whole numbers of cycles along x, along z and in time.
+spec fn Loop.is_repeated_by(self, wave: Wave) -> Bool {
+  any cycles: Cycles { @completes(wave, cycles) }
+}
+
+spec fn Loop.completes(self, wave: Wave, cycles: Cycles) -> Bool {
+  is_nearly(wave.direction.x * @size / wave.wavelength, cycles.0)
+    and is_nearly(wave.direction.y * @size / wave.wavelength, cycles.1)
+    and any repeats: Whole { repeats >= 1 and is_nearly(@period / wave.period, repeats) }
 }
 
 // Whether a number of cycles is this whole number, apart from rounding.
 spec fn is_nearly(cycles: F64, whole: Whole) -> Bool {
   (cycles - F64(whole)).abs() <= 1e-14 * (1.0 + F64(whole).abs())
+}
+
+// Whether each wave that fits has a kept one with its nearest whole cycles.
+spec fn Loop.keeps_all_that_fit(self, raised: [Wave], kept: [Wave]) -> Bool {
+  every wave in raised {
+    if @has_room_for(wave) {
+      any fitted in kept { @completes(fitted, @nearest_cycles(wave)) }
+    }
+  }
+}
+
+// Whether the wave would complete at least half a cycle, both across the tile and in the period.
+spec fn Loop.has_room_for(self, wave: Wave) -> Bool {
+  opaque
+  @has_time_for(@nearest_cycles(wave))
+}
+
+spec fn Loop.has_time_for(self, cycles: Cycles) -> Bool {
+  opaque
+  wavelength = @size / vec2(F64(cycles.0), F64(cycles.1)).length()
+  cycles != (0, 0) and rounded(@period / natural_period(wavelength)) >= 1
+}
+
+spec fn Loop.nearest_cycles(self, wave: Wave) -> Cycles {
+  opaque
+  lengths = @size / wave.wavelength
+  (rounded(wave.direction.x * lengths), rounded(wave.direction.y * lengths))
+}
+
+spec fn rounded(ratio: F64) -> Whole { ratio.round().to_int(-max_ratio, max_ratio) else 0 }
+
+// No wave that's in range completes more cycles than this.
+spec fn Loop.can_hold(self, cycles: Cycles) -> Bool {
+  F64(cycles.0).abs() <= 4e4 * @size and F64(cycles.1).abs() <= 4e4 * @size
+}
+
+proof fn divides_evenly(size: Length, cycles: Whole, count: F64) {
+  require 0.9 <= count <= 2e16
+  claim is_nearly(F64(cycles) / count * size / (size / count), cycles)
 }

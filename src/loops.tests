@@ -1,4 +1,4 @@
-import ./model { Trial, is_close }
+import ./model { Trial, is_close, steep_wave }
 
 fn is_whole(cycles: F64) -> Bool { cycles.is_near(cycles.round(), 1e-14 * (1.0 + cycles.abs())) }
 
@@ -50,4 +50,14 @@ test "a loop that no wave fits is refused, unless there's no wave to fit" {
   repeat = each(Loop { size: 0.1, period: 60.0 }, Loop { size: 100.0, period: 0.1 })
   expect Sea.looping([Wind { speed: 10.0 }], 1, repeat) fails LoopTooSmall {}
   expect Sea.looping([Wind { speed: 0.0 }], 1, repeat).waves.is_empty()
+}
+
+test "half a cycle is enough to be kept, in space or in time" {
+  fits = Loop { size: 50.0, period: 60.0 }.fit_all([steep_wave(100.0, 0.0), steep_wave(100.1, 3.0)])
+  expect fits.size == 1 and fits[0].wavelength == 50.0 and fits[0].direction == vec2(1.0, 0.0)
+
+  // A wave of 100 m takes 8.003 s to pass.
+  wave = steep_wave(100.0, 0.0)
+  expect Loop { size: 100.0, period: 4.01 }.fit_all([wave]).map(kept => kept.period) == [4.01]
+  expect Loop { size: 100.0, period: 4.0 }.fit_all([wave]).is_empty()
 }

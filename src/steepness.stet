@@ -38,7 +38,7 @@ fn with_safe_sway(waves: [Wave], wanted: Fraction) -> List<Wave> {
 
   // Nothing but the sway changes, and that's what was wanted whenever it's safe.
   claim result.size == waves.size
-  claim every i, wave in result { identical(wave, Wave { ..waves[i], sway: wave.sway }) }
+  claim every i, wave in result { is_swayed(wave, waves[i]) }
   claim if wanted * circle_squeeze(waves) <= 0.9 {
     every wave in result { wave.sway == wanted * wave.amplitude }
   }
@@ -51,6 +51,11 @@ fn with_safe_sway(waves: [Wave], wanted: Fraction) -> List<Wave> {
   prove 0.0 <= circles <= 1e30
   proof squeeze_scales(waves, swaying, steepness)
   swaying
+}
+
+// Whether the waves are the same, apart from their sway.
+spec fn is_swayed(wave: Wave, original: Wave) -> Bool {
+  identical(wave, Wave { ..original, sway: wave.sway })
 }
 
 // `circles` is the total squeeze that the waves would have at a steepness of 1.

@@ -13,8 +13,13 @@ const max_ratio = 10_000_000_000_000_000
 type Whole = Int where -max_ratio <= it <= max_ratio
 
 fn nearest_whole(ratio: F64) -> Whole {
+  proved require ratio.abs() <= 1e15
+
+  claim (F64(result) - ratio).abs() <= 0.5 + 1e-15 * (1.0 + ratio.abs())
+  claim never panics
+
   ratio.round().to_int(-max_ratio, max_ratio)
-    else panic("the ranges keep a ratio of lengths or of periods under 1e16")
+    else panic("the ranges keep a ratio of lengths or of periods under 1e15")
 }
 
 // With angle = tau * (direction · rest / wavelength - time / period + phase), a wave lifts the
