@@ -17,6 +17,7 @@ part src/meshes
 part src/grids
 part src/rings
 part proofs/steepness
+part proofs/grids
 
 import math { tau }
 import random

@@ -9,7 +9,7 @@ const lanes = 4
 
 type Lanes = [F64; lanes]
 
-// The x part of one wave's angle, in each of a strip's columns.
+// One wave's angle, or just its x part, in each of a strip's columns.
 data StripAngles { cosine: Lanes, sine: Lanes }
 
 // All but the first `steady` waves shrink to nothing over this many cells at a grid's edges.
@@ -30,13 +30,19 @@ simd fn Surface.follow_grid(
   fade: Fade,
 ) -> List<Point> {
   claim result.size == xs.size * zs.size
+  claim are_placed(result, trains, xs, zs, fade)
 
-  strips = xs.chunks(lanes).map(strip => trains.map(train => train.strip_angles(strip)))
+  strips = strips_of(trains, xs)
   var points = List<Point>(), row_angles = List<Vec2<F64>>()
   points.reserve(xs.size * zs.size)
   for row, z in zs {
+    invariant are_placed(points, trains, xs, zs, fade)
+
     row_angles.clear()
-    for train in trains {
+    for done, train in trains {
+      invariant row_angles.size == done
+      invariant every i in 0..done { identical(row_angles[i], trains[i].along_z(z)) }
+
       angle = angle_of(train.cycles_per_meter.y * z + train.phase)
       row_angles.push(vec2(angle.cos(), angle.sin()))
     }
@@ -44,6 +50,7 @@ simd fn Surface.follow_grid(
     row_strength = fade.strength(row, zs.size)
     for strip, strip_angles in strips {
       invariant points.size == row * xs.size + min(strip * lanes, xs.size)
+      invariant are_placed(points, trains, xs, zs, fade)
 
       first = strip * lanes
       var strengths = [0.0; lanes]
@@ -53,7 +60,14 @@ simd fn Surface.follow_grid(
 
       motions = strip_motions(trains, strip_angles, row_angles, fade.steady, strengths)
       for k in 0..min(lanes, xs.size - first) {
-        points.push(@point(vec2(xs[first + k], z) + motions[k].sine.shift, motions[k]))
+        invariant points.size == row * xs.size + first + k
+        invariant are_placed(points, trains, xs, zs, fade)
+
+        column = first + k
+        prove identical(strengths[k], fade.strength_at(column, row, xs.size, zs.size))
+        proof lane_is_plain(trains, strip_angles, row_angles, k, xs[column], z, fade, strengths[k])
+        proof index_splits(xs.size, column, row)
+        points.push(@point(vec2(xs[column], z) + motions[k].sine.shift, motions[k]))
       }
     }
   }
@@ -61,12 +75,25 @@ simd fn Surface.follow_grid(
   points
 }
 
+inline fn strips_of(trains: [Train], xs: [F64]) -> List<List<StripAngles>> {
+  claim result.size == xs.size.ceil_div(lanes)
+  claim every strip, angles in result { is_strip(angles, trains, xs, strip * lanes) }
+
+  List.filled_by(xs.size.ceil_div(lanes), strip => {
+    trains.map(train => train.strip_angles(xs.chunk_up_to(strip, lanes)))
+  })
+}
+
 // The last strip may have spare lanes, whose results are never used.
 fn Train.strip_angles(self, xs: [F64]) -> StripAngles {
   require xs.size <= lanes
 
+  claim every k, x in xs { identical(result.lane(k), @along_x(x)) }
+
   var angles = StripAngles { cosine: [0.0; lanes], sine: [0.0; lanes] }
   for k, x in xs {
+    invariant every j in 0..k { identical(angles.lane(j), @along_x(xs[j])) }
+
     angle = angle_of(@cycles_per_meter.x * x)
     angles.cosine[k] = angle.cos()
     angles.sine[k] = angle.sin()
@@ -85,41 +112,100 @@ inline fn strip_motions(
 ) -> [Motion; lanes] {
   require strip_angles.size == trains.size, row_angles.size == trains.size
 
+  claim every k in 0..lanes {
+    identical(
+      result[k].carry(),
+      lane_sum(trains, strip_angles, row_angles, k, steady, strengths[k], trains.size),
+    )
+  }
+
   var sums = [[0.0; lanes]; 12]
   for index, train in trains {
-    along_x = strip_angles[index]
-    along_z = row_angles[index]
-    var cosine = [0.0; lanes], sine = [0.0; lanes]
-    for k in 0..lanes {
-      cosine[k] = along_x.cosine[k] * along_z.x - along_x.sine[k] * along_z.y
-      sine[k] = along_x.sine[k] * along_z.x + along_x.cosine[k] * along_z.y
+    invariant every k in 0..lanes {
+      identical(
+        lane_of(sums, k),
+        lane_sum(trains, strip_angles, row_angles, k, steady, strengths[k], index),
+      )
     }
 
-    if index >= steady {
-      for k in 0..lanes {
-        cosine[k] *= strengths[k]
-        sine[k] *= strengths[k]
-      }
-    }
-
-    terms = train.terms()
-    for term in 0..7 {
-      for k in 0..lanes { sums[term][k] += terms[term] * cosine[k] }
-    }
-
-    for term in 7..12 {
-      for k in 0..lanes { sums[term][k] += terms[term] * sine[k] }
-    }
+    angles = strip_angles[index].turned(row_angles[index], index >= steady, strengths)
+    add_terms(edit sums, train.terms(), angles)
   }
 
   var motions = [Motion {}; lanes]
   for k in 0..lanes {
+    invariant every j in 0..k { identical(motions[j].carry(), lane_of(sums, j)) }
+
     var terms = [0.0; 12]
-    for term in 0..12 { terms[term] = sums[term][k] }
+    for term in 0..12 {
+      invariant every t in 0..term { identical(terms[t], sums[t][k]) }
+
+      terms[term] = sums[term][k]
+    }
+
     motions[k] = Motion.of_terms(terms)
   }
 
   motions
+}
+
+// Adds the z part to each angle, and scales a fading wave's cosines and sines by their strengths.
+inline fn StripAngles.turned(
+  self,
+  along_z: Vec2<F64>,
+  is_fading: Bool,
+  strengths: Lanes,
+) -> StripAngles {
+  claim every k in 0..lanes {
+    whole = angle_sum(@lane(k), along_z)
+    identical(result.lane(k), if is_fading { whole * strengths[k] } else { whole })
+  }
+
+  var cosine = [0.0; lanes], sine = [0.0; lanes]
+  for k in 0..lanes {
+    invariant every j in 0..k {
+      identical(vec2(cosine[j], sine[j]), angle_sum(@lane(j), along_z))
+    }
+
+    cosine[k] = @cosine[k] * along_z.x - @sine[k] * along_z.y
+    sine[k] = @sine[k] * along_z.x + @cosine[k] * along_z.y
+  }
+
+  if is_fading {
+    for k in 0..lanes {
+      invariant every j in 0..lanes {
+        whole = angle_sum(@lane(j), along_z)
+        identical(vec2(cosine[j], sine[j]), if j < k { whole * strengths[j] } else { whole })
+      }
+
+      cosine[k] *= strengths[k]
+      sine[k] *= strengths[k]
+    }
+  }
+
+  StripAngles { cosine, sine }
+}
+
+inline fn add_terms(edit sums: [Lanes; 12], terms: [F64; 12], angles: StripAngles) {
+  claim has_added(sums, old sums, terms, angles, 12)
+
+  for term in 0..7 {
+    invariant has_added(sums, old sums, terms, angles, term)
+
+    add_product(edit sums[term], terms[term], angles.cosine)
+  }
+
+  for term in 7..12 {
+    invariant has_added(sums, old sums, terms, angles, term)
+
+    add_product(edit sums[term], terms[term], angles.sine)
+  }
+}
+
+inline fn add_product(edit sums: Lanes, term: F64, factors: Lanes) {
+  claim every k in 0..lanes { identical(sums[k], (old sums)[k] + term * factors[k]) }
+
+  for k in 0..lanes { sums[k] += term * factors[k] }
 }
 
 // The seven cosine terms, and then the five sine terms.

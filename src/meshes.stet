@@ -51,6 +51,12 @@ pub fn Surface.mesh(self, grid: Grid) -> Mesh {
   claim result.triangles.size == 2 * grid.columns * grid.rows
   claim every triangle in result.triangles { is_within(triangle, result.vertices.size) }
 
+  // Each vertex is moved by every wave of four spacings or more, and by no other.
+  claim grid.is_moved_by(
+    @trains.filter(train => train.wavelength >= 4.0 * grid.spacing),
+    result.vertices,
+  )
+
   Mesh {
     spacing: grid.spacing,
     vertices: @grid_points(@trains_for(grid.spacing), grid),
@@ -64,9 +70,23 @@ pub fn Surface.whitecaps(self, grid: Grid) -> List<Point> {
 }
 
 fn Surface.grid_points(self, trains: [Train], grid: Grid) -> List<Point> {
+  claim grid.is_moved_by(trains, result)
+
   xs = List.filled_by(grid.columns + 1, column => grid.corner.x + F64(column) * grid.spacing)
   zs = List.filled_by(grid.rows + 1, row => grid.corner.y + F64(row) * grid.spacing)
-  @follow_grid(trains, xs, zs, Fade { steady: trains.size, cells: 1 })
+  fade = Fade { steady: trains.size, cells: 1 }
+  points = @follow_grid(trains, xs, zs, fade)
+  proof unfaded_grid(points, trains, xs, zs, fade)
+  points
+}
+
+// Whether these are the grid's corners, row by row, each moved by all of these waves.
+spec fn Grid.is_moved_by(self, trains: [Train], points: [Point]) -> Bool {
+  points.size == (@columns + 1) * (@rows + 1) and every index, point in points {
+    x = @corner.x + F64(index % (@columns + 1)) * @spacing
+    z = @corner.y + F64(index / (@columns + 1)) * @spacing
+    identical(point.position, placed_by_all(trains, x, z))
+  }
 }
 
 fn vertex_index(columns: CellCount, column: Size, row: Size) -> u32 {

@@ -20,6 +20,9 @@ pub fn Point.slope(self) -> Vec2<F64> { -@normal.xz() / @normal.y }
 
 // Any time will do, in any order, and it may be negative.
 pub fn Sea.at(self, time: Finite) -> Surface {
+  claim result.trains.size == @waves.size
+  claim every i, wave in @waves { identical(result.trains[i].wavelength, wave.wavelength) }
+
   Surface {
     trains: @waves.map(wave => wave.at(time)),
     max_sway: @max_sway(),
