@@ -18,6 +18,7 @@ part src/grids
 part src/rings
 part proofs/steepness
 part proofs/grids
+part proofs/rings
 
 import math { tau }
 import random
@@ -44,6 +45,9 @@ pub type Sea {
 } where cannot_fold(waves)
   // Wherever the crests meet, neighboring points keep nearly a tenth of the distance between them.
   claim total_squeeze(@waves) <= 0.901
+  claim every i in 0..@waves.size {
+    every j in 0..i { @waves[j].wavelength >= @waves[i].wavelength }
+  }
 
 // Makes the sea that these winds raise together. The seed picks one of the many that they could.
 pub fn Sea.new(winds: [Wind], seed: Int, options: Options = Options {}) -> Sea {

@@ -21,24 +21,49 @@ pub fn Surface.rings(self, rings: Rings) -> List<Mesh> {
     every triangle in mesh.triangles { is_within(triangle, mesh.vertices.size) }
   }
 
-  List.filled_by(rings.levels, level => @ring(rings, level))
+  claim every level in 0..rings.levels - 1 {
+    rings.shares_edge(level, result[level].vertices, result[level + 1].vertices)
+  }
+
+  meshes = List.filled_by(rings.levels, level => @ring(rings, level))
+  prove every level in 0..rings.levels - 1 {
+    rings.shares_edge(level, meshes[level].vertices, meshes[level + 1].vertices)
+  } by {
+    levels_meet(self, rings, level, meshes[level].vertices, meshes[level + 1].vertices)
+  }
+
+  meshes
 }
 
 fn Surface.ring(self, rings: Rings, level: Level) -> Mesh {
+  proved require level < rings.levels
+
   claim every triangle in result.triangles { is_within(triangle, result.vertices.size) }
+  claim @is_level(rings, level, result.vertices)
 
   spacing = rings.spacing_at(level)
   (first_column, first_row) = rings.first_lines(level)
+  xs = rings.lines_from(level, first_column)
+  zs = rings.lines_from(level, first_row)
+  vertices = @follow_grid(@trains_for(spacing), xs, zs, @fade(rings, level))
+  Mesh { spacing, vertices, triangles: rings.triangles(level) }
+}
 
-  // Doubling a float is exact, so a line that two levels share gets the same coordinate in both.
-  xs = List.filled_by(rings.cells + 1, column => F64(first_column + column) * spacing)
-  zs = List.filled_by(rings.cells + 1, row => F64(first_row + row) * spacing)
+// The waves that the next level lacks fade out toward the edge, well away from the hole.
+fn Surface.fade(self, rings: Rings, level: Level) -> Fade {
+  proved require level < rings.levels
 
-  // The waves that the next level lacks fade out toward the edge, well away from the hole.
-  trains = @trains_for(spacing)
-  steady = if rings.is_last(level) { trains.size } else { @trains_for(2.0 * spacing).size }
-  fade = Fade { steady, cells: rings.cells / 8 }
-  Mesh { spacing, vertices: @follow_grid(trains, xs, zs, fade), triangles: rings.triangles(level) }
+  next = if rings.is_last(level) { level } else { level + 1 }
+  Fade { steady: @trains_for(rings.spacing_at(next)).size, cells: rings.cells / 8 }
+}
+
+// Lines are counted in the finest cells, so one that two levels share has the same coordinate in
+// both.
+fn Rings.lines_from(self, level: Level, first: Int) -> List<F64> {
+  claim result.size == @cells + 1
+  claim every i, line in result { identical(line, @coordinate((first + i) * (1 << level))) }
+
+  List.filled_by(@cells + 1, i => F64((first + i) * (1 << level)) * @spacing)
 }
 
 fn Rings.is_last(self, level: Level) -> Bool { level == @levels - 1 }
@@ -57,9 +82,22 @@ fn Rings.first_lines(self, level: Level) -> (Int, Int) {
 
 // The first column and row of the cells that the level before this one covers.
 fn Rings.hole(self, level: Level) -> (Int, Int)? {
+  claim (result is none) == (level == 0)
+
+  // The hole is just where the level before is, and clear of this level's fade.
+  claim if result is some((column, row)) {
+    spec (x, z) = @first_lines(level)
+    @first_lines(level - 1) == (2 * (x + column), 2 * (z + row))
+      and @cells / 8 <= column <= @cells / 2 - @cells / 8
+      and @cells / 8 <= row <= @cells / 2 - @cells / 8
+  }
+
   if level == 0 { return none }
   inner = @first_lines(level - 1)
   outer = @first_lines(level)
+  proof spacing_doubles(self, level - 1)
+  proof middles_are_near(@center.x, @spacing_at(level - 1), @spacing_at(level))
+  proof middles_are_near(@center.y, @spacing_at(level - 1), @spacing_at(level))
   (inner.0 / 2 - outer.0, inner.1 / 2 - outer.1)
 }
 
@@ -100,4 +138,29 @@ fn Rings.vertex(self, level: Level, column: Size, row: Size) -> u32 {
   } else {
     vertex_index(@cells, column, row)
   }
+}
+
+// Whether every second vertex on a level's edge is exactly where the next level has its own. The
+// prover can't show that a sine is a number, so this leaves out a position that has a NaN.
+spec fn Rings.shares_edge(self, level: Level, fine: [Point], coarse: [Point]) -> Bool {
+  require level < 31
+
+  (x, z) = @hole(level + 1) else return false
+  every column in 0..=@cells / 2 {
+    every row in 0..=@cells / 2 {
+      if is_on_rim(column, row, @cells / 2) {
+        outer = fine.get(2 * row * (@cells + 1) + 2 * column)
+        inner = coarse.get((z + row) * (@cells + 1) + x + column)
+        outer is some(a) and inner is some(b) and is_same_or_nan(a.position, b.position)
+      }
+    }
+  }
+}
+
+spec fn is_on_rim(column: Int, row: Int, cells: Int) -> Bool {
+  column == 0 or column == cells or row == 0 or row == cells
+}
+
+spec fn is_same_or_nan(a: Vec3<F64>, b: Vec3<F64>) -> Bool {
+  (a.x.is_nan() or a.x == b.x) and (a.y.is_nan() or a.y == b.y) and (a.z.is_nan() or a.z == b.z)
 }

@@ -6,6 +6,14 @@ pub type Place = Vec2<F64> where it.x.abs() <= 1e12 and it.y.abs() <= 1e12
 
 // Make one for each frame, and use it for both the boats and the meshes.
 pub type Surface { trains: List<Train>, max_sway: F64, foam_rule: FoamRule }
+  // A ring relies on this to fade out its shortest waves.
+  claim is_longest_first(@trains)
+
+spec fn is_longest_first(trains: [Train]) -> Bool {
+  every i in 0..trains.size {
+    every j in 0..i { trains[j].wavelength >= trains[i].wavelength }
+  }
+}
 
 // A point on the surface.
 pub data Point {
