@@ -19,6 +19,7 @@ part src/rings
 part proofs/steepness
 part proofs/grids
 part proofs/rings
+part proofs/seams
 
 import math { tau }
 import random

@@ -25,11 +25,21 @@ pub fn Surface.rings(self, rings: Rings) -> List<Mesh> {
     rings.shares_edge(level, result[level].vertices, result[level + 1].vertices)
   }
 
+  claim every level in 0..rings.levels - 1 {
+    rings.shares_sides(level, result[level].triangles, result[level + 1].triangles)
+  }
+
   meshes = List.filled_by(rings.levels, level => @ring(rings, level))
   prove every level in 0..rings.levels - 1 {
     rings.shares_edge(level, meshes[level].vertices, meshes[level + 1].vertices)
   } by {
     levels_meet(self, rings, level, meshes[level].vertices, meshes[level + 1].vertices)
+  }
+
+  prove every level in 0..rings.levels - 1 {
+    rings.shares_sides(level, meshes[level].triangles, meshes[level + 1].triangles)
+  } by {
+    sides_meet(rings, level, meshes[level].triangles, meshes[level + 1].triangles)
   }
 
   meshes
@@ -40,6 +50,7 @@ fn Surface.ring(self, rings: Rings, level: Level) -> Mesh {
 
   claim every triangle in result.triangles { is_within(triangle, result.vertices.size) }
   claim @is_level(rings, level, result.vertices)
+  claim rings.is_covered(level, result.triangles, rings.cells)
 
   spacing = rings.spacing_at(level)
   (first_column, first_row) = rings.first_lines(level)
@@ -103,30 +114,44 @@ fn Rings.hole(self, level: Level) -> (Int, Int)? {
 
 fn Rings.triangles(self, level: Level) -> List<[u32; 3]> {
   claim every triangle in result { is_within(triangle, (@cells + 1) * (@cells + 1)) }
+  claim @is_covered(level, result, @cells)
 
   hole = @hole(level)
   var triangles = List<[u32; 3]>()
   for row in 0..@cells {
+    invariant @is_covered(level, triangles, row)
+
     for column in 0..@cells {
+      invariant @is_covered(level, triangles, row)
+      invariant every done in 0..column { @is_cell_covered(level, triangles, done, row) }
+
       if hole is some((x, z)) and x <= column < x + @cells / 2 and z <= row < z + @cells / 2 {
         continue
       }
 
-      corners = [
-        @vertex(level, column, row),
-        @vertex(level, column, row + 1),
-        @vertex(level, column + 1, row + 1),
-        @vertex(level, column + 1, row),
-      ]
-
-      for triangle in split_cell(corners, column, row) {
-        [a, b, c] = triangle
-        if a != b and b != c and c != a { triangles.push(triangle) }
-      }
+      [first, second] = @halves(level, column, row)
+      if has_area(first) { triangles.push(first) }
+      if has_area(second) { triangles.push(second) }
     }
   }
 
   triangles
+}
+
+fn Rings.halves(self, level: Level, column: Size, row: Size) -> [[u32; 3]; 2] {
+  corners = [
+    @vertex(level, column, row),
+    @vertex(level, column, row + 1),
+    @vertex(level, column + 1, row + 1),
+    @vertex(level, column + 1, row),
+  ]
+
+  split_cell(corners, column, row)
+}
+
+fn has_area(triangle: [u32; 3]) -> Bool {
+  [a, b, c] = triangle
+  a != b and b != c and c != a
 }
 
 // The next level has only every second vertex of this one's edge. So each of the others is replaced
@@ -163,4 +188,42 @@ spec fn is_on_rim(column: Int, row: Int, cells: Int) -> Bool {
 
 spec fn is_same_or_nan(a: Vec3<F64>, b: Vec3<F64>) -> Bool {
   (a.x.is_nan() or a.x == b.x) and (a.y.is_nan() or a.y == b.y) and (a.z.is_nan() or a.z == b.z)
+}
+
+// Whether each step around a level's edge, from one of those vertices to the next, is the side of a
+// triangle in both levels. The two run along it in opposite directions, as neighbors do.
+spec fn Rings.shares_sides(self, level: Level, fine: [[u32; 3]], coarse: [[u32; 3]]) -> Bool {
+  require level < 31
+
+  (x, z) = @hole(level + 1) else return false
+  every edge: Edge {
+    every step in 0..@cells / 2 {
+      (from, to) = edge.step(step, @cells / 2)
+      has_side(fine, @index(2 * from.0, 2 * from.1), @index(2 * to.0, 2 * to.1))
+        and has_side(coarse, @index(x + to.0, z + to.1), @index(x + from.0, z + from.1))
+    }
+  }
+}
+
+type Edge = least_x | most_z | most_x | least_z
+
+// The columns and rows of a step's ends, counterclockwise around a square with this many cells.
+spec fn Edge.step(self, step: Int, cells: Int) -> ((Int, Int), (Int, Int)) {
+  match self {
+    :least_x => ((0, step), (0, step + 1))
+    :most_z => ((step, cells), (step + 1, cells))
+    :most_x => ((cells, step + 1), (cells, step))
+    :least_z => ((step + 1, 0), (step, 0))
+  }
+}
+
+spec fn Rings.index(self, column: Int, row: Int) -> Int { row * (@cells + 1) + column }
+
+spec fn has_side(triangles: [[u32; 3]], from: Int, to: Int) -> Bool {
+  any triangle in triangles { runs_along(triangle, from, to) }
+}
+
+spec fn runs_along(triangle: [u32; 3], from: Int, to: Int) -> Bool {
+  [a, b, c] = triangle
+  (a == from and b == to) or (b == from and c == to) or (c == from and a == to)
 }
