@@ -34,3 +34,8 @@ fn ramp(value: F64, width: F64) -> F64 {
     0.0
   }
 }
+
+// Foam is from 0 to 1, and there's none at or below still water.
+spec fn Point.has_valid_foam(self) -> Bool {
+  0.0 <= @foam <= 1.0 and (@position.y > 0.0 or @foam == 0.0)
+}

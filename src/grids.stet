@@ -31,6 +31,7 @@ simd fn Surface.follow_grid(
 ) -> List<Point> {
   claim result.size == xs.size * zs.size
   claim are_placed(result, trains, xs, zs, fade)
+  claim every point in result { point.has_valid_foam() }
 
   strips = strips_of(trains, xs)
   var points = List<Point>(), row_angles = List<Vec2<F64>>()

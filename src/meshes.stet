@@ -50,6 +50,7 @@ pub fn Surface.mesh(self, grid: Grid) -> Mesh {
   claim result.vertices.size == (grid.columns + 1) * (grid.rows + 1)
   claim result.triangles.size == 2 * grid.columns * grid.rows
   claim every triangle in result.triangles { is_within(triangle, result.vertices.size) }
+  claim every vertex in result.vertices { vertex.has_valid_foam() }
 
   // Each vertex is moved by every wave of four spacings or more, and by no other.
   claim grid.is_moved_by(
@@ -66,6 +67,8 @@ pub fn Surface.mesh(self, grid: Grid) -> Mesh {
 
 // Lists the grid's vertices that have foam, as places for spray. Unlike a mesh, it uses every wave.
 pub fn Surface.whitecaps(self, grid: Grid) -> List<Point> {
+  claim every point in result { 0.0 < point.foam <= 1.0 and point.position.y > 0.0 }
+
   @grid_points(@trains, grid).filter(point => point.foam > 0.0)
 }
 

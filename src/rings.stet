@@ -21,6 +21,10 @@ pub fn Surface.rings(self, rings: Rings) -> List<Mesh> {
     every triangle in mesh.triangles { is_within(triangle, mesh.vertices.size) }
   }
 
+  claim every mesh in result {
+    every vertex in mesh.vertices { vertex.has_valid_foam() }
+  }
+
   claim every level in 0..rings.levels - 1 {
     rings.shares_edge(level, result[level].vertices, result[level + 1].vertices)
   }

@@ -18,8 +18,14 @@ fn Guess.of(trains: [Train], place: Vec2<F64>, offset: Vec2<F64>) -> Guess {
 }
 
 fn motion_above(trains: [Train], place: Vec2<F64>, max_sway: F64) -> Motion {
+  claim any offset: Vec2<F64> {
+    identical(result, motion_at(trains, place, offset)) and arrives(offset, result, max_sway)
+  }
+
   var guess = Guess.of(trains, place, Vec2.zero())
   for _ in 0..max_search_steps {
+    invariant identical(guess, Guess.of(trains, place, guess.offset))
+
     miss = guess.miss.length()
     if miss <= search_tolerance * max_sway { return guess.motion }
 
@@ -34,4 +40,9 @@ fn motion_above(trains: [Train], place: Vec2<F64>, max_sway: F64) -> Motion {
   }
 
   panic("a surface that can't fold has a point above every place")
+}
+
+// Whether this motion carries the point that rests at `offset` from a place over that place.
+spec fn arrives(offset: Vec2<F64>, motion: Motion, max_sway: F64) -> Bool {
+  (offset + motion.sine.shift).length() <= 1e-11 * max_sway
 }

@@ -30,6 +30,7 @@ pub fn Point.slope(self) -> Vec2<F64> { -@normal.xz() / @normal.y }
 pub fn Sea.at(self, time: Finite) -> Surface {
   claim result.trains.size == @waves.size
   claim every i, wave in @waves { identical(result.trains[i].wavelength, wave.wavelength) }
+  claim identical(result.max_sway, @waves.sum(wave => wave.sway))
 
   Surface {
     trains: @waves.map(wave => wave.at(time)),
@@ -40,20 +41,40 @@ pub fn Sea.at(self, time: Finite) -> Surface {
 
 // Finds the point of the surface that's straight above or below this place.
 pub fn Surface.above(self, place: Place) -> Point {
+  claim identical(result.position.xz(), place)
+  claim @is_carried_over(place, result.position.y)
+  claim result.has_valid_foam()
+
   @point(place, motion_above(@trains, place, @max_sway))
 }
 
 // How far the water at this place is above its still level.
-pub fn Surface.height(self, place: Place) -> F64 { @above(place).position.y }
+pub fn Surface.height(self, place: Place) -> F64 {
+  claim @is_carried_over(place, result)
+
+  @above(place).position.y
+}
+
+// Whether the waves have carried some point to this height, over this place.
+spec fn Surface.is_carried_over(self, place: Place, height: F64) -> Bool {
+  any offset: Vec2<F64> {
+    motion = motion_at(@trains, place, offset)
+    arrives(offset, motion, @max_sway) and identical(height, motion.cosine.height)
+  }
+}
 
 // Finds where the waves have carried the water that rests at this place. Use it for something that
 // rides with the water, such as a leaf.
 pub fn Surface.follow(self, rest: Place) -> Point {
+  claim result.has_valid_foam()
+
   motion = motion_at(@trains, rest, Vec2.zero())
   @point(rest + motion.sine.shift, motion)
 }
 
 fn Surface.point(self, place: Vec2<F64>, motion: Motion) -> Point {
+  claim result.has_valid_foam()
+
   slope = motion.unsqueeze(motion.sine.tilt)
   Point {
     position: vec3(place.x, motion.cosine.height, place.y),
