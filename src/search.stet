@@ -26,20 +26,22 @@ fn motion_above(trains: [Train], place: Vec2<F64>, max_sway: F64) -> Motion {
   for _ in 0..max_search_steps {
     invariant identical(guess, Guess.of(trains, place, guess.offset))
 
-    miss = guess.miss.length()
-    if miss <= search_tolerance * max_sway { return guess.motion }
-
-    // Newton's method is fast, but can overshoot near a sharp crest. Just stepping back by the miss
-    // is slow, but it's sure to get closer on a surface that can't fold.
-    newton = Guess.of(trains, place, guess.offset - guess.motion.unsqueeze(guess.miss))
-    guess = if newton.miss.length() <= max_squeeze * miss {
-      newton
-    } else {
-      Guess.of(trains, place, guess.offset - guess.miss)
-    }
+    if guess.miss.length() <= search_tolerance * max_sway { return guess.motion }
+    guess = guess.improved(trains, place)
   }
 
   panic("a surface that can't fold has a point above every place")
+}
+
+// Newton's method is fast, but can overshoot near a sharp crest. Just stepping back by the miss is
+// slow, but it's sure to get closer on a surface that can't fold.
+inline fn Guess.improved(self, trains: [Train], place: Vec2<F64>) -> Guess {
+  newton = Guess.of(trains, place, @offset - @motion.unsqueeze(@miss))
+  if newton.miss.length() <= max_squeeze * @miss.length() {
+    newton
+  } else {
+    Guess.of(trains, place, @offset - @miss)
+  }
 }
 
 // Whether this motion carries the point that rests at `offset` from a place over that place.

@@ -58,3 +58,24 @@ test "the search ends at the ends of every range" {
     expect surface.height(vec2(1e12 - F64(step), -1e12)).abs() <= sea.max_height()
   }
 }
+
+// Real searches end long before the limit, so this and the next test are what show that it's
+// enough.
+test "each step of the search gets a tenth closer, from any guess" (shapes: [(u8, u8); 2]) {
+  waves = shapes.map(((length, heading)) => steep_wave(5.0 + F64(length), F64(heading) / 40.0))
+  sea = Sea.of_waves(waves[..each(1, 2)], Options {})
+  trains = sea.at(0.0).trains
+
+  // All the crests meet at the origin, where Newton's method overshoots the most.
+  for step in -20..=20 {
+    place = waves[0].direction * (sea.max_sway() * F64(step) / 10.0)
+    for offset in [vec2(0.0, 0.0), -place, vec2(0.6, -0.3) * sea.max_sway() - place] {
+      guess = Guess.of(trains, place, offset)
+      expect guess.improved(trains, place).miss.length() <= 0.901 * guess.miss.length() + 1e-12
+    }
+  }
+}
+
+test "the search may take enough such steps to arrive" {
+  expect F64(0.901).powi(max_search_steps - 1) <= search_tolerance
+}
