@@ -34,8 +34,21 @@ test "a boat floats on the mesh that the player sees" (trial: Trial) {
   }
 }
 
+test "the sea for a spacing has its mesh's foam, whatever the threshold" {
+  sea = Sea.new([Wind { speed: 15.0 }], 1, Options { foam_threshold: 0.05 })
+  grid = Grid { corner: vec2(0.0, 0.0), spacing: each(2.0, 20.0), columns: 20, rows: 20 }
+  mesh = sea.at(1.0).mesh(grid)
+  expect mesh.vertices.any(vertex => 0.0 < vertex.foam < 1.0)
+  expect sea.for_spacing(grid.spacing).at(1.0).mesh(grid) == mesh
+}
+
+test "the diagonals of neighboring cells alternate" {
+  expect grid_triangles(2, 2).all(triangle => triangle.has(4))
+}
+
 test "the triangles cover each cell once, and face up" {
-  grid = Grid { corner: vec2(0.0, 0.0), spacing: 2.0, columns: each(1..5), rows: each(1..5) }
+  (columns, rows) = (each(1, 2, 3, 4, 67), each(1, 2, 3, 4, 45))
+  grid = Grid { corner: vec2(0.0, 0.0), spacing: 2.0, columns, rows }
   mesh = Sea.new([], 1).at(0.0).mesh(grid)
   expect facing_areas(mesh) == List.filled(2 * grid.columns * grid.rows, 2.0)
 

@@ -52,6 +52,19 @@ test "the levels cover their square once, around the center" (x: i8, z: i8) {
   }
 }
 
+test "levels of any width are around the center" (x: i8, z: i8) {
+  rings = Rings { center: vec2(F64(x), F64(z)) / 8.0, spacing: 0.5, cells: each(36, 48), levels: 2 }
+  for mesh in Sea.new([], 1).at(0.0).rings(rings) {
+    middle = mesh.vertices[mesh.vertices.size / 2].position.xz()
+    expect (middle - rings.center).max_abs_component() <= mesh.spacing
+  }
+}
+
+test "by default there are six levels of 64 cells" {
+  meshes = Sea.new([], 1).at(0.0).rings(Rings { center: vec2(0.0, 0.0), spacing: 1.0 })
+  expect meshes.map(mesh => mesh.vertices.size) == List.filled(6, 65 * 65)
+}
+
 test "a level has the waves for its spacing, apart from its faded edge" (trial: Trial) {
   sea = small_sea(trial)
   rings = Rings { center: trial.place(), spacing: 0.3, cells: 32, levels: 3 }
