@@ -56,6 +56,8 @@ proof fn nothing_fades(trains: [Train], x: F64, z: F64, steady: Int, strength: F
     n = trains.size - 1
     nothing_fades(trains[..n], x, z, steady, strength)
     angle = angle_sum(trains[n].along_x(x), trains[n].along_z(z))
+
+    // A fading wave at full strength is multiplied by 1, which changes no bit of either number.
     times_one(angle.x)
     times_one(angle.y)
   }
@@ -95,7 +97,6 @@ proof fn unfaded_grid(points: [Point], trains: [Train], xs: [F64], zs: [F64], fa
       and identical(point.position, placed_by_all(trains, xs[index % xs.size], zs[index / xs.size]))
   } by {
     (column, row) = (index % xs.size, index / xs.size)
-    unfold is_placed(point.position, index, trains, xs, zs, fade)
     nothing_fades(
       trains,
       xs[column],

@@ -88,13 +88,14 @@ proof fn vertices_meet(
   rest_x = rings.coordinate((inner.0 + 2 * column) * (1 << level))
   rest_z = rings.coordinate((inner.1 + 2 * row) * (1 << level))
 
-  spacing_doubles(rings, level)
   (short, long) = (4.0 * rings.spacing_at(level), 4.0 * rings.spacing_at(level + 1))
   longer_come_first(surface.trains, short, long)
   (fine, coarse) = (at_least(surface.trains, short), at_least(surface.trains, long))
 
   lines = rings.cells + 1
   (fading, next) = (surface.level_fade(rings, level), surface.level_fade(rings, level + 1))
+
+  // Here the finer level's short waves have faded away, and the coarser level's haven't begun to.
   rim_is_faded(fading, rings.cells, 2 * column, 2 * row)
   inside_is_whole(next, rings.cells, x + column, z + row)
   nothing_fades(
@@ -111,8 +112,6 @@ proof fn vertices_meet(
     coarse.size,
     fading.strength_at(2 * column, 2 * row, lines, lines),
   )
-  unfold surface.level_position(rings, level, 2 * column, 2 * row)
-  unfold surface.level_position(rings, level + 1, x + column, z + row)
 }
 
 proof fn lines_agree(fine: Int, coarse: Int, level: Level) {
@@ -120,21 +119,11 @@ proof fn lines_agree(fine: Int, coarse: Int, level: Level) {
   claim fine * (1 << level) == coarse * (1 << (level + 1))
 }
 
-proof fn spacing_doubles(rings: Rings, level: Level) {
-  require level < 31
-  claim (rings.spacing_at(level + 1) - 2.0 * rings.spacing_at(level)).abs()
-    <= 2e-15 * rings.spacing_at(level)
-  claim 4.0 * rings.spacing_at(level) <= 4.0 * rings.spacing_at(level + 1)
-
-  prove 1 << (level + 1) == 2 * (1 << level)
-}
-
 proof fn middles_are_near(center: F64, fine: F64, coarse: F64) {
   require center.abs() <= 1e12, 9e-4 <= fine <= 1e19, (coarse - 2.0 * fine).abs() <= 2e-15 * fine
   claim -4 <= nearest_whole(center / (2.0 * fine)) - 2 * nearest_whole(center / (2.0 * coarse)) <= 4
 
   (inner, outer) = (center / (2.0 * fine), center / (2.0 * coarse))
-  prove 1e-3 <= coarse <= 3e19
   prove inner.abs() <= 6e14 and outer.abs() <= 3e14
   prove (inner - 2.0 * outer).abs() <= 1.5
   halves_are_near(inner, outer, nearest_whole(inner), nearest_whole(outer))
@@ -166,10 +155,6 @@ proof fn longer_come_first(trains: [Train], short: F64, long: F64) {
   if trains.size > 0 {
     n = trains.size - 1
     longer_come_first(trains[..n], short, long)
-    if trains[n].wavelength >= long {
-      prove every train in trains { train.wavelength >= long and train.wavelength >= short }
-      prove identical(at_least(trains, long), trains) and identical(at_least(trains, short), trains)
-    }
   }
 }
 
@@ -188,7 +173,6 @@ proof fn faded_waves_vanish(trains: [Train], x: F64, z: F64, steady: Int, streng
   } else {
     n = trains.size - 1
     faded_waves_vanish(trains[..n], x, z, steady, strength)
-    prove identical(trains[..n][..steady], trains[..steady])
     angle = angle_sum(trains[n].along_x(x), trains[n].along_z(z))
     nothing_is_added(trains[n], carry(trains[..n], x, z, steady, strength), kept, angle, strength)
   }

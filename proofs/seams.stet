@@ -70,9 +70,7 @@ proof fn rim_has_side(rings: Rings, level: Level, triangles: [[u32; 3]], edge: E
   }
 
   (a, b) = (rings.index(2 * from.0, 2 * from.1), rings.index(2 * to.0, 2 * to.1))
-  prove not rings.is_in_hole(level, column, row)
-  prove cell_has_side(rings.halves(level, column, row), a, b) by { cases edge }
-  side_is_listed(rings, level, triangles, column, row, a, b)
+  prove cell_has_side(rings.halves(level, column, row), a, b)
 }
 
 proof fn hole_has_side(
@@ -99,9 +97,7 @@ proof fn hole_has_side(
   }
 
   (a, b) = (rings.index(x + to.0, z + to.1), rings.index(x + from.0, z + from.1))
-  prove 1 <= column < rings.cells - 1 and 1 <= row < rings.cells - 1
-  prove not rings.is_in_hole(level, column, row)
-  prove cell_has_side(rings.halves(level, column, row), a, b) by { cases edge }
+  prove cell_has_side(rings.halves(level, column, row), a, b)
   side_is_listed(rings, level, triangles, column, row, a, b)
 }
 
@@ -124,8 +120,4 @@ proof fn side_is_listed(
   require not rings.is_in_hole(level, column, row),
     cell_has_side(rings.halves(level, column, row), from, to)
   claim has_side(triangles, from, to)
-
-  prove rings.is_cell_covered(level, triangles, column, row)
-
-  unfold rings.plain_halves(level, column, row)
 }

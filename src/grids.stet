@@ -37,8 +37,6 @@ simd fn Surface.follow_grid(
   var points = List<Point>(), row_angles = List<Vec2<F64>>()
   points.reserve(xs.size * zs.size)
   for row, z in zs {
-    invariant are_placed(points, trains, xs, zs, fade)
-
     row_angles.clear()
     for done, train in trains {
       invariant row_angles.size == done
@@ -51,7 +49,6 @@ simd fn Surface.follow_grid(
     row_strength = fade.strength(row, zs.size)
     for strip, strip_angles in strips {
       invariant points.size == row * xs.size + min(strip * lanes, xs.size)
-      invariant are_placed(points, trains, xs, zs, fade)
 
       first = strip * lanes
       var strengths = [0.0; lanes]
@@ -61,11 +58,9 @@ simd fn Surface.follow_grid(
 
       motions = strip_motions(trains, strip_angles, row_angles, fade.steady, strengths)
       for k in 0..min(lanes, xs.size - first) {
-        invariant points.size == row * xs.size + first + k
         invariant are_placed(points, trains, xs, zs, fade)
 
         column = first + k
-        prove identical(strengths[k], fade.strength_at(column, row, xs.size, zs.size))
         proof lane_is_plain(trains, strip_angles, row_angles, k, xs[column], z, fade, strengths[k])
         proof index_splits(xs.size, column, row)
         points.push(@point(vec2(xs[column], z) + motions[k].sine.shift, motions[k]))
@@ -135,14 +130,8 @@ inline fn strip_motions(
 
   var motions = [Motion {}; lanes]
   for k in 0..lanes {
-    invariant every j in 0..k { identical(motions[j].carry(), lane_of(sums, j)) }
-
     var terms = [0.0; 12]
-    for term in 0..12 {
-      invariant every t in 0..term { identical(terms[t], sums[t][k]) }
-
-      terms[term] = sums[term][k]
-    }
+    for term in 0..12 { terms[term] = sums[term][k] }
 
     motions[k] = Motion.of_terms(terms)
   }
@@ -164,21 +153,12 @@ inline fn StripAngles.turned(
 
   var cosine = [0.0; lanes], sine = [0.0; lanes]
   for k in 0..lanes {
-    invariant every j in 0..k {
-      identical(vec2(cosine[j], sine[j]), angle_sum(@lane(j), along_z))
-    }
-
     cosine[k] = @cosine[k] * along_z.x - @sine[k] * along_z.y
     sine[k] = @sine[k] * along_z.x + @cosine[k] * along_z.y
   }
 
   if is_fading {
     for k in 0..lanes {
-      invariant every j in 0..lanes {
-        whole = angle_sum(@lane(j), along_z)
-        identical(vec2(cosine[j], sine[j]), if j < k { whole * strengths[j] } else { whole })
-      }
-
       cosine[k] *= strengths[k]
       sine[k] *= strengths[k]
     }
@@ -196,11 +176,7 @@ inline fn add_terms(edit sums: [Lanes; 12], terms: [F64; 12], angles: StripAngle
     add_product(edit sums[term], terms[term], angles.cosine)
   }
 
-  for term in 7..12 {
-    invariant has_added(sums, old sums, terms, angles, term)
-
-    add_product(edit sums[term], terms[term], angles.sine)
-  }
+  for term in 7..12 { add_product(edit sums[term], terms[term], angles.sine) }
 }
 
 inline fn add_product(edit sums: Lanes, term: F64, factors: Lanes) {

@@ -159,6 +159,7 @@ spec fn Loop.can_hold(self, cycles: Cycles) -> Bool {
   F64(cycles.0).abs() <= 4e4 * @size and F64(cycles.1).abs() <= 4e4 * @size
 }
 
+// A wave's direction and length are both divided by `count`, which cancels apart from rounding.
 proof fn divides_evenly(size: Length, cycles: Whole, count: F64) {
   require 0.9 <= count <= 2e16
   claim is_nearly(F64(cycles) / count * size / (size / count), cycles)

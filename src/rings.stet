@@ -110,7 +110,6 @@ fn Rings.hole(self, level: Level) -> (Int, Int)? {
   if level == 0 { return none }
   inner = @first_lines(level - 1)
   outer = @first_lines(level)
-  proof spacing_doubles(self, level - 1)
   proof middles_are_near(@center.x, @spacing_at(level - 1), @spacing_at(level))
   proof middles_are_near(@center.y, @spacing_at(level - 1), @spacing_at(level))
   (inner.0 / 2 - outer.0, inner.1 / 2 - outer.1)
@@ -123,10 +122,7 @@ fn Rings.triangles(self, level: Level) -> List<[u32; 3]> {
   hole = @hole(level)
   var triangles = List<[u32; 3]>()
   for row in 0..@cells {
-    invariant @is_covered(level, triangles, row)
-
     for column in 0..@cells {
-      invariant @is_covered(level, triangles, row)
       invariant every done in 0..column { @is_cell_covered(level, triangles, done, row) }
 
       if hole is some((x, z)) and x <= column < x + @cells / 2 and z <= row < z + @cells / 2 {
@@ -209,7 +205,7 @@ spec fn Rings.shares_sides(self, level: Level, fine: [[u32; 3]], coarse: [[u32; 
   }
 }
 
-type Edge = least_x | most_z | most_x | least_z
+spec type Edge = least_x | most_z | most_x | least_z
 
 // The columns and rows of a step's ends, counterclockwise around a square with this many cells.
 spec fn Edge.step(self, step: Int, cells: Int) -> ((Int, Int), (Int, Int)) {

@@ -24,8 +24,6 @@ fn motion_above(trains: [Train], place: Vec2<F64>, max_sway: F64) -> Motion {
 
   var guess = Guess.of(trains, place, Vec2.zero())
   for _ in 0..max_search_steps {
-    invariant identical(guess, Guess.of(trains, place, guess.offset))
-
     if guess.miss.length() <= search_tolerance * max_sway { return guess.motion }
     guess = guess.improved(trains, place)
   }
