@@ -54,7 +54,7 @@ fn plain_foam(waves: [Wave], threshold: F64, rest: Vec2<F64>, time: F64) -> F64 
 
 test "foam is as thick as the plain formula says" (trial: Trial, percent: u8) {
   foam_threshold = F64(percent % 40) / 100.0
-  sea = Sea.new(trial.weather.winds(), trial.seed, Options { foam_threshold })
+  sea = trial.sea_each_way(Options { foam_threshold })
   surface = sea.at(trial.time())
   for step in 0..30 {
     rest = trial.place() + vec2(7.1, 3.3) * F64(step)

@@ -1,7 +1,7 @@
 // A plain version of the surface, from the textbook's formula, and seas to try it on.
 import math { tau }
 import vectors { Vec2, Vec3, vec2, vec3 }
-import ../seas { Mesh, Sea, Wave, Wind }
+import ../seas { Loop, Mesh, Options, Sea, Wave, Wind }
 
 // Where the waves have carried the point that rests at `rest`.
 pub fn carried(waves: [Wave], rest: Vec2<F64>, time: F64) -> Vec3<F64> {
@@ -37,6 +37,15 @@ pub data Trial { weather: Weather, seed: Int, x: i16, z: i16, ticks: i16 }
 pub fn Trial.sea(self) -> Sea { Sea.new(@weather.winds(), @seed) }
 pub fn Trial.place(self) -> Vec2<F64> { vec2(F64(@x), F64(@z)) * 0.037 }
 pub fn Trial.time(self) -> F64 { F64(@ticks) / 60.0 }
+
+// The loop changes the waves' speeds, and leaves out a storm's longest waves.
+pub fn Trial.sea_each_way(self, options: Options = Options {}) -> Sea {
+  if each(false, true) {
+    Sea.looping(@weather.winds(), @seed, Loop { size: 60.0, period: 17.0 }, options)
+  } else {
+    Sea.new(@weather.winds(), @seed, options)
+  }
+}
 
 // A wave that's too steep for circles, so that a sea of it is as near to folding as any can be.
 pub fn steep_wave(wavelength: F64, heading: F64, phase: F64 = 0.0) -> Wave {

@@ -9,7 +9,7 @@ test "one wave takes a point around a circle, forward at the crest" {
 }
 
 test "a point is where the plain formula puts it" (trial: Trial) {
-  sea = trial.sea()
+  sea = trial.sea_each_way()
   position = sea.at(trial.time()).follow(trial.place()).position
   expect is_close(position, carried(sea.waves, trial.place(), trial.time()), 1e-9)
   expect position.y.abs() <= sea.max_height()
@@ -17,7 +17,7 @@ test "a point is where the plain formula puts it" (trial: Trial) {
 }
 
 test "a point's velocity is how fast it moves" (trial: Trial) {
-  sea = trial.sea()
+  sea = trial.sea_each_way()
   before = carried(sea.waves, trial.place(), trial.time() - 1e-4)
   after = carried(sea.waves, trial.place(), trial.time() + 1e-4)
   expect is_close(
@@ -28,7 +28,7 @@ test "a point's velocity is how fast it moves" (trial: Trial) {
 }
 
 test "a normal is at right angles to the surface" (trial: Trial) {
-  sea = trial.sea()
+  sea = trial.sea_each_way()
   normal = sea.at(trial.time()).follow(trial.place()).normal
   expect normal.length().is_near(1.0, 1e-12) and normal.y > 0.0
   for step in [vec2(1e-4, 0.0), vec2(0.0, 1e-4)] {
