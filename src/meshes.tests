@@ -34,6 +34,23 @@ test "a boat floats on the mesh that the player sees" (trial: Trial) {
   }
 }
 
+// A game may have a whole planet's coordinates, or take its time from the calendar.
+test "boats and meshes follow the formula at far places and late times" (trial: Trial) {
+  sea = trial.sea()
+  far = each(1e6, -1e9, 9e11)
+  rest = trial.place() + vec2(far, -0.7 * far)
+  time = trial.time() + far / 100.0
+  surface = sea.at(time)
+  mesh = surface.mesh(Grid { corner: rest, spacing: 0.125, columns: 1, rows: 1 })
+  expected = carried(sea.waves, rest, time)
+
+  // A float's steps grow with its size, and so does the rounding in each wave's angle.
+  tolerance = 1e-14 * far.abs()
+  expect is_close(mesh.vertices[0].position, expected, tolerance)
+  expect is_close(surface.follow(rest).position, expected, tolerance)
+  expect surface.height(expected.xz()).is_near(expected.y, tolerance)
+}
+
 test "the sea for a spacing has its mesh's foam, whatever the threshold" {
   sea = Sea.new([Wind { speed: 15.0 }], 1, Options { foam_threshold: 0.05 })
   grid = Grid { corner: vec2(0.0, 0.0), spacing: each(2.0, 20.0), columns: 20, rows: 20 }
