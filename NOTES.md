@@ -3,7 +3,7 @@
 ## Open questions about the spec
 - **What gives way when "steepness is reduced"?** Here it's the sideways motion of every wave, by one factor, so the circles become upright ellipses. Heights are left as the wind made them.
 - **How short is "too short" for a mesh?** Here it's under four spacings. Two would be enough in theory, but such waves flicker as they cross the vertices.
-- **What should a loop do with a wave that's too long or too slow for it?** Here a wave that would complete less than half a cycle is left out, so a small loop has a lower sea than its wind would raise. If no wave fits at all, the loop is refused.
+- **What should a loop do with a wave that's too long or too slow for it?** Here a wave fits if it completes at least half a cycle along x or z, and then at its new length, at least half of one in the period. The others are left out with no warning, so a 30 m/s wind's sea of 19 m is about 10 m high in a loop of 200 m and 30 s. The loop is only refused if no wave fits at all. It could instead be refused whenever it loses much of its height.
 - **Should a mesh be refused when it's too fine for its distance from the origin?** The types allow a spacing of 1 mm at 1e12 m, where a float's steps are as wide as a squeezed cell. There rounding can turn a triangle over, against rule 2, if the sea is one steepest wave (20,000 like winds in a tiny loop made one). None has turned over within 1e14 spacings of the origin, which is every place for a spacing of 1 cm or more. Such a mesh is still made, since the spec says "any place" and ordinary seas were fine there.
 
 ## Rules that must always hold
@@ -20,7 +20,7 @@
 - Steepness is reduced once the waves together could push neighboring points more than 90% of the way to each other. That counts every crest as meeting head on, whatever its direction.
 - A wind whose waves would all be shorter than `shortest_wavelength` raises none. By default, that's a wind under about 0.55 m/s.
 - Each wind's waves depend on its position in the list. Adding a wind at the end leaves the others' waves alone, apart from their steepness.
-- Fitting a wave to a loop changes its length, heading and period a little, which can take it past `shortest_wavelength` or its wind's spread. Waves that end up alike become one, with their total energy.
+- Fitting a wave to a loop changes its length, heading and period. That's slight for one with many cycles, but one that barely fits can be halved in length, turned by 45°, or left with little over a third of its period. It can take a wave past `shortest_wavelength` or its wind's spread. Waves that end up alike become one, with their total energy.
 - Foam depends only on the present moment, so it leaves no trail. A higher sea has more of it, and the steepness doesn't affect it. A coarse mesh has less, since it lacks the short waves.
 - Foam starts where the water's downward acceleration, as a share of gravity, times the fourth root of the sea's significant height in meters, passes `foam_threshold`. It's at its thickest 0.12 above that. Below a quarter of the significant height it thins in proportion, to none at still water.
 - In each ring but the last, the waves that the next ring lacks fade out over the outer eighth of its width on each side. Normals there ignore the slight slope that the fade adds.

@@ -15,8 +15,8 @@ pub LoopTooSmall is Shown {
   }
 }
 
-// Like Sea.new, but each wave is changed to the nearest one that fits the loop. A wave that would
-// complete less than half a cycle is left out, so a small loop has a lower sea.
+// Like Sea.new, but each wave's cycles are rounded to whole ones, first along x and z and then in
+// time. A wave with none in space, or none in time, is left out, so a small loop has a lower sea.
 pub fn Sea.looping(winds: [Wind], seed: Int, repeat: Loop, options: Options = Options {}) -> Sea
     fails LoopTooSmall {
   claim if succeeds {
@@ -134,7 +134,8 @@ spec fn Loop.keeps_all_that_fit(self, raised: [Wave], kept: [Wave]) -> Bool {
   }
 }
 
-// Whether the wave would complete at least half a cycle, both across the tile and in the period.
+// Whether the wave completes at least half a cycle along x or z, and then at its new length, at
+// least half of one in the period.
 spec fn Loop.has_room_for(self, wave: Wave) -> Bool {
   opaque
   @has_time_for(@nearest_cycles(wave))

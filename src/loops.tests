@@ -52,6 +52,10 @@ test "a loop that no wave fits is refused, unless there's no wave to fit" {
   expect Sea.looping([Wind { speed: 0.0 }], 1, repeat).waves.is_empty()
 }
 
+test "a refusal says how to change the loop" {
+  expect LoopTooSmall {}.text().contains("a larger size or a longer period")
+}
+
 test "half a cycle is enough to be kept, in space or in time" {
   fits = Loop { size: 50.0, period: 60.0 }.fit_all([steep_wave(100.0, 0.0), steep_wave(100.1, 3.0)])
   expect fits.size == 1 and fits[0].wavelength == 50.0 and fits[0].direction == vec2(1.0, 0.0)
@@ -60,4 +64,18 @@ test "half a cycle is enough to be kept, in space or in time" {
   wave = steep_wave(100.0, 0.0)
   expect Loop { size: 100.0, period: 4.01 }.fit_all([wave]).map(kept => kept.period) == [4.01]
   expect Loop { size: 100.0, period: 4.0 }.fit_all([wave]).is_empty()
+}
+
+test "the half cycle in space has to be along x or along z" {
+  // This wave completes 0.7 cycles in 70 m, but just under half of one along either side.
+  wave = steep_wave(100.0, tau / 8.0)
+  expect Loop { size: 70.0, period: 60.0 }.fit_all([wave]).is_empty()
+  expect Loop { size: 71.0, period: 60.0 }.fit_all([wave]).size == 1
+}
+
+test "the half cycle in time is counted once the wave has its new length" {
+  // This wave takes 8 s to pass, but 5.7 s at a length of 50 m, and 9.5 s at 140 m.
+  wave = steep_wave(100.0, 0.0)
+  expect Loop { size: 50.0, period: 3.0 }.fit_all([wave]).size == 1
+  expect Loop { size: 140.0, period: 4.5 }.fit_all([wave]).is_empty()
 }
