@@ -43,6 +43,11 @@ fn with_safe_sway(waves: [Wave], wanted: Fraction) -> List<Wave> {
     every wave in result { wave.sway == wanted * wave.amplitude }
   }
 
+  // Otherwise it's reduced by one factor for every wave, and no further than it has to be.
+  spec share = safe_steepness(wanted, circle_squeeze(waves))
+  claim every wave in result { identical(wave.sway, share * wave.amplitude) }
+  claim share == wanted or share * circle_squeeze(waves) >= 0.9 - 1e-12
+
   circles = waves.sum(wave => tau * wave.amplitude / wave.wavelength)
   steepness = safe_steepness(wanted, circles)
   swaying = waves.map(wave => Wave { ..wave, sway: steepness * wave.amplitude })
