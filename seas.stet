@@ -26,7 +26,8 @@ import random
 import vectors { Vec2, Vec3, vec2, vec3 }
 
 pub data Options {
-  // More waves look less regular, and take longer in proportion.
+  // More waves look less regular, and take longer in proportion. They also share the steepness that
+  // a sea can have, so their crests are rounder. With only one or two, some seeds give spikes.
   waves_per_wind: WaveCount = 48,
   // A wind raises no ripples that are shorter than this.
   shortest_wavelength: Length = 0.5,
@@ -34,7 +35,8 @@ pub data Options {
   // otherwise fold over itself.
   steepness: Fraction = 1.0,
   // In a sea that's 1 m high, a crest foams when its water accelerates downward by more than this
-  // share of gravity. A higher sea needs less. Lower it for more foam.
+  // share of gravity. A higher sea needs less. Lower it for more foam. A loop changes the waves'
+  // speeds, but foam still goes by their natural ones.
   foam_threshold: Fraction = 0.26,
 }
 
