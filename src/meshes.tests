@@ -84,7 +84,7 @@ test "no triangle turns over on the steepest waves" (shapes: [(u8, u8, u8); 2], 
   expect facing_areas(mesh).all(area => area > 0.0)
 }
 
-// Past this, rounding is as wide as a squeezed cell. NOTES.md has that as an open question.
+// Past this, rounding is as wide as a squeezed cell. Rule 2 in NOTES.md names that limit.
 test "no triangle turns over as far as 1e14 spacings from the origin" (length: u8, heading: u8) {
   (far, spacing) = each((1e11, 1e-3), (1e12, 1e-2))
   wave = steep_wave(spacing * (4.0 + F64(length) / 4.0), F64(heading) / 40.0)
