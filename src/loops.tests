@@ -79,3 +79,21 @@ test "the half cycle in time is counted once the wave has its new length" {
   expect Loop { size: 50.0, period: 3.0 }.fit_all([wave]).size == 1
   expect Loop { size: 140.0, period: 4.5 }.fit_all([wave]).is_empty()
 }
+
+// On the open sea, this one wave is 10.5 m long, and as steep as a wave can be.
+fn steepest_in(repeat: Loop) -> Sea {
+  Sea.looping([Wind { speed: 10.0 }], 83403, repeat, Options { waves_per_wind: 1 })
+}
+
+test "a wave that a loop makes too steep is lowered to a seventh of its length" {
+  [wave] = steepest_in(Loop { size: 20.0, period: 10.0 }).waves else panic("it has 1 wave")
+  expect (wave.direction * (20.0 / wave.wavelength) - vec2(2.0, -1.0)).length() < 1e-14
+  expect wave.period == 10.0 / 4.0
+  expect wave.wavelength.is_near(8.944272, 5e-7) and wave.amplitude.is_near(0.638877, 5e-7)
+}
+
+test "a loop starts from the lengthened waves" {
+  [wave] = steepest_in(Loop { size: 16.0, period: 8.0 }).waves else panic("it has 1 wave")
+  expect wave.wavelength.is_near(11.313708, 5e-7) and wave.amplitude.is_near(0.751562, 5e-7)
+  expect steepest_in(Loop { size: 4.0, period: 8.0 }) fails LoopTooSmall {}
+}

@@ -32,6 +32,23 @@ test "waves fan out evenly to both sides of the wind" {
   expect 200 < waves.count(wave => wave.direction.y < -F64(0.5).sin()) < 300
 }
 
+test "a wave that would be too steep is lengthened to seven times its height" {
+  sea = Sea.new([Wind { speed: 10.0 }], 83403, Options { waves_per_wind: 1 })
+  [wave] = sea.waves else panic("it has 1 wave")
+  expect wave.wavelength.is_near(10.521865, 5e-7) and wave.period.is_near(2.595983, 5e-7)
+  expect wave.amplitude.is_near(0.751562, 5e-7) and wave.sway == wave.amplitude
+  expect sea.significant_height().is_near(2.125738, 5e-7)
+}
+
+test "lengthening one wave leaves the other's length, and lets both sway further" {
+  sea = Sea.new([Wind { speed: 20.0 }], 9, Options { waves_per_wind: 2 })
+  [long, short] = sea.waves else panic("it has 2 waves")
+  expect long.wavelength.is_near(467.241152, 5e-7)
+  expect short.wavelength.is_near(2.584103, 5e-7) and short.period.is_near(1.286502, 5e-7)
+  expect long.amplitude.is_near(3.000640, 5e-7) and short.amplitude.is_near(0.184579, 5e-7)
+  expect long.sway == long.amplitude and short.sway == short.amplitude
+}
+
 test "a calm raises no waves" {
   expect raised_by(Wind { speed: each(0.0, 1e-200, 0.5) }).is_empty()
 }
