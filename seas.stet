@@ -48,6 +48,7 @@ pub type Sea {
 } where cannot_fold(waves)
   // Wherever the crests meet, neighboring points keep nearly a tenth of the distance between them.
   claim total_squeeze(@waves) <= 0.901
+  claim every wave in @waves { wave.can_stand() }
   claim every i in 0..@waves.size {
     every j in 0..i { @waves[j].wavelength >= @waves[i].wavelength }
   }
@@ -71,6 +72,8 @@ fn choose_waves(winds: [Wind], seed: Int, options: Options) -> List<Wave> {
 }
 
 fn Sea.of_waves(waves: [Wave], options: Options) -> Sea {
+  proved require every wave in waves { wave.can_stand() }
+
   claim every wave in waves {
     any kept in result.waves { is_swayed(kept, wave) }
   }

@@ -1,4 +1,4 @@
-import ./src/model { steep_wave }
+import ./src/model { in_thirds, steep_wave }
 
 const breeze = Wind { speed: 8.0, direction: 0.5 }
 
@@ -62,7 +62,7 @@ test "a sea foams as readily as was asked for, looping or not" {
 
 test "the bounds for culling are reached where all the waves line up" {
   waves = [steep_wave(3.0, 0.0), steep_wave(10.0, 0.0), steep_wave(70.0, 0.0)]
-  whole = Sea.of_waves(waves, Options {})
+  whole = Sea.of_waves(in_thirds(waves), Options {})
   sea = whole.for_spacing(each(0.5, 1.0))
 
   // They all start at a crest here, and have the same period of 4 s.

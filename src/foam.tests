@@ -1,4 +1,4 @@
-import ./model { Trial, carried, steep_wave }
+import ./model { Trial, carried, in_thirds, steep_wave }
 
 // The share of some scattered places that have any foam.
 fn foam_cover(speed: Speed, options: Options = Options {}) -> F64 {
@@ -23,7 +23,7 @@ test "less steepness doesn't mean less foam" {
 }
 
 test "a steep wave foams at its crest, and a gentle one doesn't" {
-  steep = Sea.of_waves([steep_wave(10.0, 0.0)], Options {}).at(0.0)
+  steep = Sea.of_waves(in_thirds([steep_wave(10.0, 0.0)]), Options {}).at(0.0)
   gentle = Sea.of_waves([Wave { ..steep_wave(10.0, 0.0), amplitude: 0.2 }], Options {}).at(0.0)
   expect steep.above(vec2(0.0, 0.0)).foam == 1.0 and steep.above(vec2(5.0, 0.0)).foam == 0.0
   expect gentle.above(vec2(0.0, 0.0)).foam == 0.0

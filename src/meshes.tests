@@ -1,4 +1,4 @@
-import ./model { Trial, carried, facing_areas, is_close, steep_wave }
+import ./model { Trial, carried, facing_areas, in_thirds, is_close, steep_wave }
 
 test "a mesh has just the waves of four spacings or more" (trial: Trial, size: u8) {
   sea = trial.sea()
@@ -13,8 +13,8 @@ test "a mesh has just the waves of four spacings or more" (trial: Trial, size: u
 }
 
 test "a wave of exactly four spacings is kept, and a shorter one isn't" {
-  sea = Sea.of_waves([steep_wave(3.999, 0.0), steep_wave(4.0, 0.0)], Options {})
-  expect sea.for_spacing(1.0).waves == [sea.waves[0]]
+  sea = Sea.of_waves(in_thirds([steep_wave(3.999, 0.0), steep_wave(4.0, 0.0)]), Options {})
+  expect sea.for_spacing(1.0).waves == sea.waves[..3]
   mesh = sea.at(0.0).mesh(Grid { corner: vec2(0.0, 0.0), spacing: 1.0, columns: 1, rows: 1 })
   expect mesh.vertices[0].position.y == 0.8
 }
@@ -79,7 +79,7 @@ test "no triangle turns over on the steepest waves" (shapes: [(u8, u8, u8); 2], 
     steep_wave(4.0 + F64(length) / 16.0, F64(heading) / 40.0, F64(phase) / 256.0)
   })
 
-  surface = Sea.of_waves(waves[..2 - Int(is_alone)], Options {}).at(0.0)
+  surface = Sea.of_waves(in_thirds(waves[..2 - Int(is_alone)]), Options {}).at(0.0)
   mesh = surface.mesh(Grid { corner: vec2(0.0, 0.0), spacing: 1.0, columns: 24, rows: 24 })
   expect facing_areas(mesh).all(area => area > 0.0)
 }
@@ -88,7 +88,7 @@ test "no triangle turns over on the steepest waves" (shapes: [(u8, u8, u8); 2], 
 test "no triangle turns over as far as 1e14 spacings from the origin" (length: u8, heading: u8) {
   (far, spacing) = each((1e11, 1e-3), (1e12, 1e-2))
   wave = steep_wave(spacing * (4.0 + F64(length) / 4.0), F64(heading) / 40.0)
-  surface = Sea.of_waves([wave], Options {}).at(0.0)
+  surface = Sea.of_waves(in_thirds([wave]), Options {}).at(0.0)
   mesh = surface.mesh(Grid { corner: vec2(far, -far), spacing, columns: 16, rows: 16 })
   expect facing_areas(mesh).all(area => area > 0.0)
 }

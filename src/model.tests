@@ -48,10 +48,18 @@ pub fn Trial.sea_each_way(self, options: Options = Options {}) -> Sea {
 }
 
 // A wave that's too steep for circles, so that a sea of it is as near to folding as any can be.
+// It's also steeper than any one wave of a sea may be, so a sea takes it in thirds.
 pub fn steep_wave(wavelength: F64, heading: F64, phase: F64 = 0.0) -> Wave {
   amplitude = wavelength / 5.0
   direction = vec2(heading.cos(), heading.sin())
   Wave { direction, wavelength, period: 4.0, phase, amplitude, sway: amplitude }
+}
+
+// Splits each wave into three that stay in step, and so add up to the same water.
+pub fn in_thirds(waves: [Wave]) -> List<Wave> {
+  waves.flat_map(wave => {
+    List.filled(3, Wave { ..wave, amplitude: wave.amplitude / 3.0, sway: wave.sway / 3.0 })
+  })
 }
 
 // The area that each triangle covers as seen from above. It's negative if it has turned over.

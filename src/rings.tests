@@ -1,4 +1,4 @@
-import ./model { Trial, carried, facing_areas, is_close, steep_wave }
+import ./model { Trial, carried, facing_areas, in_thirds, is_close, steep_wave }
 
 type Corner = (u64, u64, u64)
 
@@ -119,7 +119,7 @@ test "where levels meet, they agree on normals, velocities and foam too" (trial:
 // Waves of 4 to 8 spacings fade, and the longer ones bend the merged triangles at the edge.
 test "no triangle turns over where levels meet" (length: u8, heading: u8, phase: u8) {
   wave = steep_wave(4.0 + F64(length) / 24.0, F64(heading) / 40.0, F64(phase) / 256.0)
-  surface = Sea.of_waves([wave], Options {}).at(0.0)
+  surface = Sea.of_waves(in_thirds([wave]), Options {}).at(0.0)
   for mesh in surface.rings(Rings { center: vec2(0.0, 0.0), spacing: 1.0, cells: 32, levels: 2 }) {
     expect facing_areas(mesh).all(area => area > 0.0)
   }
@@ -130,7 +130,7 @@ test "no triangle turns over where fading waves cross others" (shapes: [(u8, u8,
     steep_wave(4.0 + F64(length) / 24.0, F64(heading) / 40.0, F64(phase) / 256.0)
   })
 
-  surface = Sea.of_waves(waves, Options {}).at(0.0)
+  surface = Sea.of_waves(in_thirds(waves), Options {}).at(0.0)
   meshes = surface.rings(Rings { center: vec2(0.0, 0.0), spacing: 1.0, cells: 32, levels: 2 })
   expect facing_areas(meshes[0]).all(area => area > 0.0)
 }

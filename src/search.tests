@@ -1,4 +1,4 @@
-import ./model { Trial, carried, is_close, steep_wave }
+import ./model { Trial, carried, in_thirds, is_close, steep_wave }
 
 test "the point above a place is the one that the waves carried there" (trial: Trial) {
   sea = trial.sea()
@@ -22,7 +22,7 @@ test "the slope is how fast the height changes" (trial: Trial) {
 }
 
 test "heights are right all along the steepest wave" {
-  sea = Sea.of_waves([steep_wave(10.0, each(0.0, 0.8))], Options {})
+  sea = Sea.of_waves(in_thirds([steep_wave(10.0, each(0.0, 0.8))]), Options {})
   surface = sea.at(0.0)
   for step in -1000..1000 {
     position = carried(sea.waves, vec2(F64(step) / 100.0, 0.0), 0.0)
@@ -31,7 +31,7 @@ test "heights are right all along the steepest wave" {
 }
 
 test "crests are narrow and troughs are wide" {
-  surface = Sea.of_waves([steep_wave(10.0, 0.0)], Options {}).at(0.0)
+  surface = Sea.of_waves(in_thirds([steep_wave(10.0, 0.0)]), Options {}).at(0.0)
   heights = List.filled_by(1000, step => surface.height(vec2(F64(step) / 100.0, 0.0)))
 
   // A sine wave would be above its middle for half its length. This is for 1/2 - 0.9/pi of it.
@@ -63,7 +63,7 @@ test "the search ends at the ends of every range" {
 // enough.
 test "each step of the search gets a tenth closer, from any guess" (shapes: [(u8, u8); 2]) {
   waves = shapes.map(((length, heading)) => steep_wave(5.0 + F64(length), F64(heading) / 40.0))
-  sea = Sea.of_waves(waves[..each(1, 2)], Options {})
+  sea = Sea.of_waves(in_thirds(waves[..each(1, 2)]), Options {})
   trains = sea.at(0.0).trains
 
   // All the crests meet at the origin, where Newton's method overshoots the most.

@@ -34,6 +34,9 @@ pub data Wave {
   sway: F64,
 }
 
+// Whether the wave is no higher than a seventh of its length, apart from rounding.
+spec fn Wave.can_stand(self) -> Bool { 2.0 * @amplitude <= @wavelength / 7.0 * (1.0 + 1e-14) }
+
 // The prover can't follow the powers and logarithms that waves come from, so its proofs start from
 // this check. The ranges are far wider than any winds reach, and the count than any memory holds.
 fn check_ranges(waves: [Wave]) {

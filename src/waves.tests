@@ -22,6 +22,21 @@ test "waves are in range when thousands of the strongest winds are merged" {
   expect sea.waves[0].amplitude > 1e5 and sea.waves.all(wave => wave.is_in_range())
 }
 
+test "no wave is higher than a seventh of its length" (speeds: [u8; 3], seed: Int, size: u8) {
+  // Waves that head the same way are the likeliest to be merged by a loop.
+  spread = each(0.0, 1.3)
+  winds = speeds.map(speed => Wind { speed: 5.0 + F64(speed) / 4.0, spread })
+  repeat = Loop { size: 5.0 + F64(size), period: 60.0 }
+  for waves_per_wind in 1..=5 {
+    options = Options { waves_per_wind }
+    open = Sea.new(winds, seed, options)
+    looped = Sea.looping(winds, seed, repeat, options) catch _ { open }
+    for wave in open.waves + looped.waves {
+      expect 2.0 * wave.amplitude / wave.wavelength <= 1.0 / 7.0 + 1e-15
+    }
+  }
+}
+
 test "a wave with a NaN in it is out of range" {
   wave = steep_wave(10.0, 1.0)
   nan = 0.0 / 0.0
