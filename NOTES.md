@@ -1,7 +1,6 @@
 # Notes
 
 ## Open questions about the spec
-- **Should a wind's energy be allowed to make an impossibly steep wave?** Here a wave gets all of its band's energy, whatever length it draws. With one or two waves for a 10 m/s wind, 2% of seeds give one that's steeper than real water stands (a height of a seventh of its length). With one wave, seed 83403 gives 1.5 m high by 0.53 m long. That doesn't fold. Three waves had no such seed in 100,000. A wave's length could instead be drawn from a narrower range, which would change what those seeds give.
 - **How exact must a ring's faded edge be?** No call gives the height that's shown there, so rule 1 holds only roughly. For the README's sea and rings, the finest level's edge is up to 3 cm from `height`. A new call could take the `Rings` and give that height.
 
 ## Rules that must always hold
@@ -12,12 +11,15 @@
 5. No crack shows between two levels of detail.
 6. The same winds, seed and options give every player the same sea.
 7. Slopes and velocities are those of the surface itself, and foam is only on crests. The one exception is a ring's faded edge, where normals ignore the slope that the fade adds.
+8. No wave is higher, from trough to crest, than a seventh of its length, apart from rounding.
 
 ## Other rules
 - The water is deep, gravity is 9.81 m/s², and each wind has blown long enough to raise its full sea (the Pierson-Moskowitz spectrum). There's no shore, depth or fetch.
 - Steepness is reduced once the waves together could push neighboring points more than 90% of the way to each other. That counts every crest as meeting head on, whatever its direction.
 - Steepness gives way in the sideways motion alone, by one factor for every wave, so circles become upright ellipses of the same height. With the default options that begins at about 4 m/s.
 - A wind whose waves would all be shorter than `shortest_wavelength` raises none. By default, that's a wind under about 0.55 m/s.
+- A wave that a wind would raise steeper than rule 8 allows is lengthened, to just seven times its height. It takes the natural period of its new length, and keeps its height, heading and phase. The rule is about each wave, so several that meet can still be steeper together.
+- A loop starts from those lengthened waves. One that's too steep after fitting and merging is lowered to a seventh of its length. Sways, foam and the waves' order go by the waves as they end up.
 - Each wind's waves depend on its position in the list. Adding a wind at the end leaves the others' waves alone, apart from their steepness.
 - A wave fits a loop if it completes at least half a cycle along x or z, and then at its new length, at least half of one in the period. A loop drops the others with no warning, and is refused only if none fits.
 - Fitting a wave to a loop changes its length, heading and period. That's slight for one with many cycles, but one that barely fits can be halved in length, turned by 45°, or left with little over a third of its period. It can take a wave past `shortest_wavelength` or its wind's spread. Waves that end up alike become one, with their total energy.

@@ -27,7 +27,7 @@ import vectors { Vec2, Vec3, vec2, vec3 }
 
 pub data Options {
   // More waves look less regular, and take longer in proportion. They also share the steepness that
-  // a sea can have, so their crests are rounder. With only one or two, some seeds give spikes.
+  // a sea can have, so their crests are rounder.
   waves_per_wind: WaveCount = 48,
   // A wind raises no ripples that are shorter than this.
   shortest_wavelength: Length = 0.5,
@@ -62,6 +62,8 @@ pub fn Sea.new(winds: [Wind], seed: Int, options: Options = Options {}) -> Sea {
 
 // Each wind draws its own random numbers, so changing one doesn't reshuffle the others' waves.
 fn choose_waves(winds: [Wind], seed: Int, options: Options) -> List<Wave> {
+  claim every wave in result { not wave.is_spike() }
+
   var waves = List<Wave>()
   for index, wind in winds {
     var rng = random.stream(seed, index)
@@ -72,7 +74,7 @@ fn choose_waves(winds: [Wind], seed: Int, options: Options) -> List<Wave> {
 }
 
 fn Sea.of_waves(waves: [Wave], options: Options) -> Sea {
-  proved require every wave in waves { wave.can_stand() }
+  proved require every wave in waves { not wave.is_spike() }
 
   claim every wave in waves {
     any kept in result.waves { is_swayed(kept, wave) }

@@ -36,9 +36,11 @@ pub fn Sea.looping(winds: [Wind], seed: Int, repeat: Loop, options: Options = Op
 }
 
 // Waves that end up alike would stay in step forever, and might cancel out. So they become one wave
-// that has the energy of them all.
+// that has the energy of them all. A wave that's then too steep is lowered, since it wouldn't
+// repeat at another length.
 fn Loop.fit_all(self, waves: [Wave]) -> List<Wave> {
   claim every wave in result { @is_repeated_by(wave) }
+  claim every wave in result { not wave.is_spike() }
   claim @keeps_all_that_fit(waves, result)
   claim (result.size == 0) == every wave in waves { not @has_room_for(wave) }
   claim never panics except [check_ranges]
@@ -62,7 +64,7 @@ fn Loop.fit_all(self, waves: [Wave]) -> List<Wave> {
     }
   }
 
-  by_cycles.values()
+  by_cycles.values().map(wave => wave.lowered_to_stand())
 }
 
 // How many cycles a wave completes across the tile, along x and z.

@@ -80,6 +80,13 @@ test "the half cycle in time is counted once the wave has its new length" {
   expect Loop { size: 140.0, period: 4.5 }.fit_all([wave]).is_empty()
 }
 
+test "waves that are too steep only once they're merged are lowered too" {
+  wave = Wave { ..steep_wave(14.0, 0.0), amplitude: 0.8 }
+  repeat = Loop { size: 28.0, period: 60.0 }
+  expect repeat.fit_all([wave]).map(kept => kept.amplitude) == [0.8]
+  expect repeat.fit_all([wave, wave]).map(kept => kept.amplitude) == [1.0]
+}
+
 // On the open sea, this one wave is 10.5 m long, and as steep as a wave can be.
 fn steepest_in(repeat: Loop) -> Sea {
   Sea.looping([Wind { speed: 10.0 }], 83403, repeat, Options { waves_per_wind: 1 })
@@ -90,6 +97,7 @@ test "a wave that a loop makes too steep is lowered to a seventh of its length" 
   expect (wave.direction * (20.0 / wave.wavelength) - vec2(2.0, -1.0)).length() < 1e-14
   expect wave.period == 10.0 / 4.0
   expect wave.wavelength.is_near(8.944272, 5e-7) and wave.amplitude.is_near(0.638877, 5e-7)
+  expect wave.sway == wave.amplitude
 }
 
 test "a loop starts from the lengthened waves" {

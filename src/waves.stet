@@ -34,8 +34,40 @@ pub data Wave {
   sway: F64,
 }
 
+// A real wave breaks before it's higher, from trough to crest, than a seventh of its length.
+const min_length_per_amplitude = 14.0
+
+fn Wave.is_too_steep(self) -> Bool { @wavelength < min_length_per_amplitude * @amplitude }
+
+// Makes a wave that's too steep just long enough for its height.
+fn Wave.lengthened_to_stand(self) -> Wave {
+  claim not result.is_spike()
+  claim if 14.0 * @amplitude <= @wavelength { identical(result, self) }
+  claim identical(result, Wave { ..self, wavelength: result.wavelength, period: result.period })
+
+  if not @is_too_steep() { return self }
+  wavelength = min_length_per_amplitude * @amplitude
+  Wave { ..self, wavelength, period: natural_period(wavelength) }
+}
+
+// Makes a wave that's too steep just low enough for its length.
+fn Wave.lowered_to_stand(self) -> Wave {
+  claim not result.is_spike()
+  claim if 14.0 * @amplitude <= @wavelength { identical(result, self) }
+  claim identical(result, Wave { ..self, amplitude: result.amplitude })
+
+  if not @is_too_steep() { return self }
+  Wave { ..self, amplitude: @wavelength / min_length_per_amplitude }
+}
+
 // Whether the wave is no higher than a seventh of its length, apart from rounding.
 spec fn Wave.can_stand(self) -> Bool { 2.0 * @amplitude <= @wavelength / 7.0 * (1.0 + 1e-14) }
+
+// A wave that's out of range doesn't count, since check_ranges keeps it out of any sea.
+spec fn Wave.is_spike(self) -> Bool {
+  opaque
+  @is_in_range() and not @can_stand()
+}
 
 // The prover can't follow the powers and logarithms that waves come from, so its proofs start from
 // this check. The ranges are far wider than any winds reach, and the count than any memory holds.

@@ -19,7 +19,7 @@ test "waves are in range at the ends of every range" (seed: Int) {
 test "waves are in range when thousands of the strongest winds are merged" {
   winds = List.filled(5000, Wind { speed: 1000.0, spread: 0.0 })
   sea = Sea.looping(winds, 1, Loop { size: 1e6, period: 1e9 }, Options { waves_per_wind: 1 })
-  expect sea.waves[0].amplitude > 1e5 and sea.waves.all(wave => wave.is_in_range())
+  expect sea.waves[0].amplitude == 1e6 / 14.0 and sea.waves.all(wave => wave.is_in_range())
 }
 
 test "no wave is higher than a seventh of its length" (speeds: [u8; 3], seed: Int, size: u8) {

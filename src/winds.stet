@@ -45,7 +45,10 @@ fn Spectrum.wavelength_at(self, share: F64) -> F64 {
 
 // Cuts the spectrum into bands of equal ratio, and gives each band's energy to one wave. So chance
 // decides a wave's length within its band, its heading and its phase, but not how high the sea is.
+// A wide band can have more energy than its shortest lengths can carry, so those are lengthened.
 fn Wind.waves(self, count: WaveCount, shortest: Length, edit rng: random.Rng) -> List<Wave> {
+  claim every wave in result { not wave.is_spike() }
+
   spectrum = Spectrum.of(@speed)
   longest = longest_over_peak * spectrum.peak_wavelength
   if longest <= shortest { return [] }
@@ -60,14 +63,16 @@ fn Wind.waves(self, count: WaveCount, shortest: Length, edit rng: random.Rng) ->
     turn = @spread * (rng.float() - rng.float())
     energy = max(high - low, 0.0)  // Rounding can put the ends of a very thin band out of order.
     amplitude = (2.0 * spectrum.variance * energy).sqrt()
-    waves.push(Wave {
+    wave = Wave {
       direction: downwind.rotate(vec2(turn.cos(), turn.sin())),
       wavelength,
       period: natural_period(wavelength),
       phase: rng.float(),
       amplitude,
       sway: amplitude,
-    })
+    }
+
+    waves.push(wave.lengthened_to_stand())
   }
 
   waves
