@@ -16,6 +16,7 @@ part src/loops
 part src/meshes
 part src/grids
 part src/rings
+part src/floating
 part proofs/steepness
 part proofs/grids
 part proofs/rings
