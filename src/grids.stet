@@ -71,6 +71,36 @@ simd fn Surface.follow_grid(
   points
 }
 
+// The position that follow_grid gives one point, to the last bit, without the rest of its grid.
+simd fn grid_position(trains: [Train], x: F64, z: F64, steady: Size, strength: F64) -> Vec3<F64> {
+  claim identical(result, placed(trains, x, z, steady, strength))
+
+  var angles = List.filled(trains.size, vec2(0.0, 0.0))
+  for index, train in trains {
+    invariant angles.size == trains.size
+    invariant every i in 0..index {
+      identical(angles[i], angle_sum(trains[i].along_x(x), trains[i].along_z(z)))
+    }
+
+    a = angle_of(train.cycles_per_meter.x * x)
+    b = angle_of(train.cycles_per_meter.y * z + train.phase)
+    angles[index] =
+      vec2(a.cos() * b.cos() - a.sin() * b.sin(), a.sin() * b.cos() + a.cos() * b.sin())
+  }
+
+  var moved = vec3(0.0, 0.0, 0.0)
+  for index, train in trains {
+    invariant identical(moved, carry(trains[..index], x, z, steady, strength))
+
+    angle = if index < steady { angles[index] } else { angles[index] * strength }
+    moved.x += train.sine.shift.x * angle.y
+    moved.y += train.cosine.height * angle.x
+    moved.z += train.sine.shift.y * angle.y
+  }
+
+  vec3(x + moved.x, moved.y, z + moved.z)
+}
+
 inline fn strips_of(trains: [Train], xs: [F64]) -> List<List<StripAngles>> {
   claim result.size == xs.size.ceil_div(lanes)
   claim every strip, angles in result { is_strip(angles, trains, xs, strip * lanes) }

@@ -39,10 +39,12 @@ pub fn Sea.for_spacing(self, spacing: Length) -> Sea {
   Sea { ..self, waves: @waves.filter(wave => fits_spacing(wave.wavelength, spacing)) }
 }
 
-fn Surface.trains_for(self, spacing: F64) -> List<Train> {
+fn Surface.trains_for(self, spacing: F64) -> [Train] {
   claim identical(result, @trains.filter(train => train.wavelength >= 4.0 * spacing))
 
-  @trains.filter(train => fits_spacing(train.wavelength, spacing))
+  count = @trains.partition_point(train => fits_spacing(train.wavelength, spacing))
+  proof filter_is_prefix(@trains, 4.0 * spacing, count)
+  @trains[..count]
 }
 
 // Makes a mesh of the waves that are long enough for the grid's spacing.

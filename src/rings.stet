@@ -64,6 +64,23 @@ fn Surface.ring(self, rings: Rings, level: Level) -> Mesh {
   Mesh { spacing, vertices, triangles: rings.triangles(level) }
 }
 
+// The position of just one of a level's vertices.
+fn Surface.ring_position(self, rings: Rings, level: Level, column: Size, row: Size) -> Vec3<F64> {
+  proved require level < rings.levels
+
+  claim identical(result, @level_position(rings, level, column, row))
+
+  (first_column, first_row) = rings.first_lines(level)
+  fade = @fade(rings, level)
+  grid_position(
+    @trains_for(rings.spacing_at(level)),
+    rings.line(level, first_column + column),
+    rings.line(level, first_row + row),
+    fade.steady,
+    min(fade.strength(row, rings.cells + 1), fade.strength(column, rings.cells + 1)),
+  )
+}
+
 // The waves that the next level lacks fade out toward the edge, well away from the hole.
 fn Surface.fade(self, rings: Rings, level: Level) -> Fade {
   proved require level < rings.levels
@@ -74,11 +91,17 @@ fn Surface.fade(self, rings: Rings, level: Level) -> Fade {
 
 // Lines are counted in the finest cells, so one that two levels share has the same coordinate in
 // both.
+fn Rings.line(self, level: Level, number: Int) -> F64 {
+  claim identical(result, @coordinate(number * (1 << level)))
+
+  F64(number * (1 << level)) * @spacing
+}
+
 fn Rings.lines_from(self, level: Level, first: Int) -> List<F64> {
   claim result.size == @cells + 1
   claim every i, line in result { identical(line, @coordinate((first + i) * (1 << level))) }
 
-  List.filled_by(@cells + 1, i => F64((first + i) * (1 << level)) * @spacing)
+  List.filled_by(@cells + 1, i => @line(level, first + i))
 }
 
 fn Rings.is_last(self, level: Level) -> Bool { level == @levels - 1 }

@@ -104,6 +104,16 @@ test "short waves fade evenly over the outer eighth of a level" (trial: Trial, e
   }
 }
 
+test "a vertex that's worked out alone is just where its mesh has it" {
+  surface = Sea.new([Wind { speed: 9.0 }], 1, Options { waves_per_wind: 30 }).at(4.0)
+  rings = Rings { center: vec2(each(0.7, 1e11), -3.0), spacing: 0.3, cells: 32, levels: 3 }
+  for level, mesh in surface.rings(rings) {
+    for index, vertex in mesh.vertices {
+      expect surface.ring_position(rings, level, index % 33, index / 33) == vertex.position
+    }
+  }
+}
+
 // A step in the shading would show the seam as plainly as a crack.
 test "where levels meet, they agree on normals, velocities and foam too" (trial: Trial) {
   rings = Rings { center: trial.place(), spacing: 0.3, cells: 32, levels: 2 }
