@@ -16,12 +16,14 @@ part src/loops
 part src/meshes
 part src/grids
 part src/rings
+part src/spots
 part src/floating
 part proofs/steepness
 part proofs/grids
 part proofs/rings
 part proofs/seams
 
+import arrays
 import math { tau }
 import random
 import vectors { Vec2, Vec3, vec2, vec3 }
