@@ -1,10 +1,10 @@
 # Notes
 
 ## Open questions about the spec
-- **How exact must a ring's faded edge be?** No call gives the height that's shown there, so rule 1 holds only roughly. For the README's sea and rings, the finest level's edge is up to 3 cm from `height`. A new call could take the `Rings` and give that height.
+None.
 
 ## Rules that must always hold
-1. A boat floats on the water that the player sees: the height above a spot is that of the surface point which the waves have carried there.
+1. A boat floats on the water that the player sees. One that's floated on the rings is at the height that they draw, wherever they draw water: that of the flat triangle over its place, apart from rounding. On the whole sea, the height above a place is that of the surface point which the waves have carried there.
 2. The surface never folds over itself, whatever the winds, and no triangle of a mesh turns over within 1e14 spacings of the origin. That's every place for a spacing of 1 cm or more.
 3. A looping sea has no seam and no jump: every wave completes a whole number of cycles across the tile and in the period.
 4. A mesh has no wave that's too short for it, which is under four spacings, and has every other wave.
@@ -26,6 +26,7 @@
 - Foam depends only on the present moment, so it leaves no trail. A higher sea has more of it, and the steepness doesn't affect it. A coarse mesh has less, since it lacks the short waves.
 - Foam starts where the water's downward acceleration, as a share of gravity, times the fourth root of the sea's significant height in meters, passes `foam_threshold`. Foam is at its thickest 0.12 above the threshold. Below a quarter of the significant height it thins in proportion, to none at still water.
 - A looping sea's foam goes by its waves' natural speeds, and not their fitted ones, so a crest of the same shape foams alike whatever the period.
-- A mesh beyond 1e14 spacings from the origin is still made. A float's steps there are as wide as a squeezed cell, so rounding can turn a triangle over.
+- A mesh beyond 1e14 spacings from the origin is still made. A float's steps there are as wide as a squeezed cell, so rounding can turn a triangle over, and `height_on_rings` may be inexact, but still returns.
 - In each ring but the last, the waves that the next ring lacks fade out over the outer eighth of its width on each side. For the README's sea, normals there are off by up to about 2°, or 4° with 32 cells.
 - A ring's `vertices` are its whole grid, including those in its hole, which no triangle uses.
+- `height_on_rings` gives none where no triangle is over the place, once the waves have moved the outermost edge. Within rounding of that edge, which is under a billionth of a cell, it may give either answer.

@@ -11,6 +11,14 @@ fn main() {
     bench.time("at", places, place => sea.at(place.x))
     bench.time("follow", places, place => surface.follow(place))
     bench.time("height", places, place => surface.height(place))
+    bench.time("height on rings, finest", places, place => {
+      surface.height_on_rings(Rings { center: place, spacing: 0.125 }, place)
+    })
+
+    bench.time("height on rings, any level", places, place => {
+      surface.height_on_rings(Rings { center: vec2(0.0, 0.0), spacing: 0.25 }, place)
+    })
+
     bench.time("mesh, 256 by 256", places, corner => {
       surface.mesh(Grid { corner, spacing: 0.125, columns: 256, rows: 256 }).vertices.last()
     })

@@ -1,8 +1,5 @@
 import ./model { Trial, in_thirds, steep_wave }
 
-// The height that the README tells a game to float its boats at.
-fn Surface.height_on_rings(self, _rings: Rings, place: Place) -> F64? { @height(place) }
-
 fn readme_surface() -> Surface {
   Sea.new([Wind { speed: 10.0 }, Wind { speed: 5.0, direction: 1.2 }], 7).at(12.5)
 }
@@ -139,5 +136,91 @@ test "there's a height just where some triangle is over the place" (trial: Trial
     place = rings.center + away
     drawn = triangles.any(corners => plain_height(corners, place) is not none)
     expect (surface.height_on_rings(rings, place) is not none) == drawn
+  }
+}
+
+test "any rings have an answer for any sea, place and time" (
+  winds: List<Wind>,
+  options: Options,
+  rings: Rings,
+  place: Place,
+  time: Finite,
+) {
+  sea = Sea.new(winds, 1, Options { ..options, waves_per_wind: 1 + options.waves_per_wind % 16 })
+  if sea.at(time).height_on_rings(rings, each(place, rings.center)) is some(height) {
+    expect height.abs() <= sea.max_height() * (1.0 + 1e-8)
+  }
+}
+
+test "there's still a height where rounding turns triangles over" (shape: (u8, u8, u8)) {
+  surface = steepest([shape], 1e-3)
+  rings = Rings { center: vec2(1e12, -1e12), spacing: 1e-3, cells: 32, levels: 2 }
+  for step in 0..20 {
+    place = rings.center + vec2(-1.1e-3, 0.7e-3) * F64(step)
+    expect surface.height_on_rings(rings, place) is some(height) and height.abs() <= 3e-3
+  }
+}
+
+test "there's no height at the other end of the world from the finest rings" (shape: (u8, u8, u8)) {
+  surface = steepest([each(shape, (0, 218, 223))], 1e-3)
+  rings = Rings { center: vec2(0.0, 0.0), spacing: 1e-3, cells: 32, levels: 1 }
+  for turn in 0..100 {
+    expect surface.height_on_rings(rings, vec2(F64(turn).cos(), F64(turn).sin()) * 1e12) is none
+  }
+}
+
+// Real searches end long before the limit, so this and the next test are what show that it's
+// enough.
+test "no triangle is squeezed more than the search allows for" (shape: (u8, u8, u8)) {
+  // Just past a power of two, a float's steps are at their widest for its size.
+  (far, limit) = each((0.0, 0.93), (1.375e11, max_drawn_squeeze))
+  rings = Rings { center: vec2(far, -far), spacing: 1.375e-3, cells: 32, levels: 2 }
+  surface = steepest([shape], rings.spacing)
+  for index in 0..200 {
+    across = if index < 100 { vec2(0.1, 0.5) } else { vec2(0.9, 0.5) }
+    spot = rings.spot_of(0, index % 10, index / 10 % 10).plus(across)
+    guess = surface.guess_on_rings(rings, rings.center, spot)
+
+    // This is the most that a matrix with these columns can lengthen any step by.
+    (x, z) = (guess.per_x - vec2(1.0, 0.0), guess.per_z - vec2(0.0, 1.0))
+    expect ((x.x + z.y).hypot(x.y - z.x) + (x.x - z.y).hypot(x.y + z.x)) / 2.0 <= limit
+  }
+}
+
+test "the search may take enough steps to arrive, even at the slowest" {
+  last_miss = max_cells_apart * F64(max_drawn_squeeze).powi(max_drawn_steps - 1)
+  expect last_miss / (1.0 - max_drawn_squeeze) <= side_tolerance / 4.0
+}
+
+// Here the search has to tell apart triangles that are all within its tolerance of the place.
+test "the search ends a hair from a vertex of the outermost edge" {
+  wave = steep_wave(6.090394730982389, -3.0 * tau / 8.0, each(0.0, 0.3, 0.5382558247579724))
+  surface = Sea.of_waves(in_thirds([wave]), Options {}).at(0.0)
+  rings = Rings { center: vec2(17.9, -17.3), spacing: 0.7057214514526696, cells: 36, levels: 1 }
+  for vertex in surface.rings(rings)[0].vertices[..37] {
+    for turn in 0..100 {
+      away = vec2(F64(turn).cos(), F64(turn).sin()) * (2e-11 * F64(turn))
+      if surface.height_on_rings(rings, vertex.position.xz() + away) is some(height) {
+        expect height.is_near(vertex.position.y, 1e-7)
+      }
+    }
+  }
+}
+
+// Their meshes wouldn't fit in any memory, so this goes by single vertices.
+test "a boat floats on the largest rings, at their seams and edge" (shape: (u8, u8, u8), at: u16) {
+  (levels, level) = each((1, 0), (32, 0), (32, 30), (32, 31))
+  rings = Rings { center: vec2(7.0, -3.0), spacing: 1e-3, cells: 65_532, levels }
+  spacing = rings.spacing_at(level)
+  surface = steepest([each(shape, (157, 63, 55))], spacing)
+  vertex = surface.ring_position(rings, level, 65_532, 65_532 - 2 * (Int(at) % 32_767))
+  expect surface.height_on_rings(rings, vertex.xz()) == vertex.y
+  for turn in 1..40 {
+    place = vertex.xz() + vec2(F64(turn).cos(), F64(turn).sin()) * (5e-11 * F64(turn) * spacing)
+    if surface.height_on_rings(rings, place) is some(height) {
+      expect height.is_near(vertex.y, 1e-7 * spacing)
+    } else {
+      expect rings.is_last(level)
+    }
   }
 }

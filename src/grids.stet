@@ -75,30 +75,54 @@ simd fn Surface.follow_grid(
 simd fn grid_position(trains: [Train], x: F64, z: F64, steady: Size, strength: F64) -> Vec3<F64> {
   claim identical(result, placed(trains, x, z, steady, strength))
 
-  var angles = List.filled(trains.size, vec2(0.0, 0.0))
-  for index, train in trains {
-    invariant angles.size == trains.size
-    invariant every i in 0..index {
-      identical(angles[i], angle_sum(trains[i].along_x(x), trains[i].along_z(z)))
+  var moved = vec3(0.0, 0.0, 0.0)
+  var done: Size = 0
+  while done < trains.size {
+    invariant done <= trains.size
+      and identical(moved, carry(trains[..done], x, z, steady, strength))
+
+    batch = trains[done..].first_items(batch_size)
+    (cosines, sines) = batch_angles(batch, x, z)
+    for k, train in batch {
+      invariant identical(moved, carry(trains[..done + k], x, z, steady, strength))
+
+      whole = vec2(cosines[k], sines[k])
+      angle = if done + k < steady { whole } else { whole * strength }
+      moved.x += train.sine.shift.x * angle.y
+      moved.y += train.cosine.height * angle.x
+      moved.z += train.sine.shift.y * angle.y
     }
 
-    a = angle_of(train.cycles_per_meter.x * x)
-    b = angle_of(train.cycles_per_meter.y * z + train.phase)
-    angles[index] =
-      vec2(a.cos() * b.cos() - a.sin() * b.sin(), a.sin() * b.cos() + a.cos() * b.sin())
-  }
-
-  var moved = vec3(0.0, 0.0, 0.0)
-  for index, train in trains {
-    invariant identical(moved, carry(trains[..index], x, z, steady, strength))
-
-    angle = if index < steady { angles[index] } else { angles[index] * strength }
-    moved.x += train.sine.shift.x * angle.y
-    moved.y += train.cosine.height * angle.x
-    moved.z += train.sine.shift.y * angle.y
+    done += batch.size
   }
 
   vec3(x + moved.x, moved.y, z + moved.z)
+}
+
+type Batch = [F64; batch_size]
+
+// The cosines and the sines of a few waves' angles at one point.
+inline fn batch_angles(batch: [Train], x: F64, z: F64) -> (Batch, Batch) {
+  require batch.size <= batch_size
+
+  claim every k, train in batch {
+    identical(vec2(result.0[k], result.1[k]), angle_sum(train.along_x(x), train.along_z(z)))
+  }
+
+  var x_parts = [0.0; batch_size], z_parts = [0.0; batch_size]
+  for k, train in batch {
+    x_parts[k] = angle_of(train.cycles_per_meter.x * x)
+    z_parts[k] = angle_of(train.cycles_per_meter.y * z + train.phase)
+  }
+
+  var cosines = [0.0; batch_size], sines = [0.0; batch_size]
+  for k in 0..batch_size {
+    (a, b) = (x_parts[k], z_parts[k])
+    cosines[k] = a.cos() * b.cos() - a.sin() * b.sin()
+    sines[k] = a.sin() * b.cos() + a.cos() * b.sin()
+  }
+
+  (cosines, sines)
 }
 
 inline fn strips_of(trains: [Train], xs: [F64]) -> List<List<StripAngles>> {

@@ -1,45 +1,78 @@
 // Finds which of the rings' triangles covers a spot, before any wave has moved them.
 part of seas
 
-// A spot is measured in the finest level's cells, from that level's first column and row. Unlike a
-// place, it's as exact far from the origin as near it.
-type Spot = Vec2<F64>
+// A place at rest, as one of the finest level's cells, counted from the origin, and how far across
+// that cell it is. So the smallest step isn't lost in rounding, however far out the spot is.
+data Spot { column: Int, row: Int, across: Vec2<F64> = vec2(0.0, 0.0) }
+
+fn Spot.plus(self, cells: Vec2<F64>) -> Spot {
+  total = @across + cells
+  whole = total.map(part => part.floor())
+  Spot { column: @column + count_of(whole.x), row: @row + count_of(whole.y), across: total - whole }
+}
+
+fn count_of(cells: F64) -> Whole {
+  cells.to_int(-max_ratio, max_ratio) else panic("no step is longer than max_cells_apart")
+}
+
+// No place is more than this many of the finest cells from any vertex of any rings.
+const max_cells_apart = 3e15
+
+fn Spot.cells_from(self, other: Spot) -> Vec2<F64> {
+  vec2(F64(@column - other.column), F64(@row - other.row)) + (@across - other.across)
+}
 
 // One of a level's triangles, with the indexes that it has in that level's mesh.
 data RingTriangle { level: Level, corners: [u32; 3] }
 
-// The spot of a level's vertex, which is always in whole cells.
+fn Rings.spot_under(self, place: Place) -> Spot {
+  Spot { column: 0, row: 0 }.plus(place / @spacing)
+}
+
+// The spot of one of a level's vertices.
 fn Rings.spot_of(self, level: Level, column: Int, row: Int) -> Spot {
-  (origin, first) = (@first_lines(0), @first_lines(level))
-  vec2(
-    F64((first.0 + column) * (1 << level) - origin.0),
-    F64((first.1 + row) * (1 << level) - origin.1),
-  )
+  (first_column, first_row) = @first_lines(level)
+  Spot { column: (first_column + column) * (1 << level), row: (first_row + row) * (1 << level) }
 }
 
 // The nearest spot that the rings cover, which is the same one unless it's beyond their edge.
 fn Rings.nearest_covered(self, spot: Spot) -> Spot {
-  spot.max(@spot_of(@levels - 1, 0, 0)).min(@spot_of(@levels - 1, @cells, @cells))
+  (least, most) = (@spot_of(@levels - 1, 0, 0), @spot_of(@levels - 1, @cells, @cells))
+  Spot {
+    column: spot.column.clamp(least.column, most.column),
+    row: spot.row.clamp(least.row, most.row),
+    across: vec2(
+      if least.column <= spot.column < most.column { spot.across.x } else { 0.0 },
+      if least.row <= spot.row < most.row { spot.across.y } else { 0.0 },
+    ),
+  }
+}
+
+// Where a triangle's corners rest, in the finest cells from a spot.
+fn Rings.corners_from(self, triangle: RingTriangle, spot: Spot) -> [Vec2<F64>; 3] {
+  arrays.map(triangle.corners, index => {
+    @spot_of(triangle.level, @column_of(index), @row_of(index)).cells_from(spot)
+  })
 }
 
 // The spot has to be one that the rings cover.
 fn Rings.triangle_at(self, spot: Spot) -> RingTriangle {
   (level, column, row) = @cell_at(spot)
-  in_cells = (spot - @spot_of(level, 0, 0)) / F64(1 << level)
 
   // On a level's edge, a triangle that's merged across two cells is listed under the second.
   second_column = if row == 0 or row == @cells - 1 { column | 1 } else { column }
   second_row = if column == 0 or column == @cells - 1 { row | 1 } else { row }
+  var best: RingTriangle? = none, best_depth = -F64.infinity()
   for (x, z) in [(column, row), (second_column, row), (column, second_row)] {
     for corners in @halves(level, x, z) {
-      at_rest = arrays.map(corners, index => vec2(F64(@column_of(index)), F64(@row_of(index))))
-      if has_area(corners) and is_inside(weights_of(at_rest, in_cells)) {
-        return RingTriangle { level, corners }
-      }
+      if not has_area(corners) { continue }
+      triangle = RingTriangle { level, corners }
+      depth = depth_inside(weights_of(@corners_from(triangle, spot), Vec2.zero()))
+      if depth > best_depth { (best, best_depth) = (triangle, depth) }
     }
   }
 
-  panic("a level's triangles cover all of its cells")
+  best else panic("a level's triangles cover all of its cells")
 }
 
 // The finest level that reaches the spot, and the column and row of its cell there.
@@ -55,17 +88,9 @@ fn Rings.cell_at(self, spot: Spot) -> (Level, Size, Size) {
   (last, min(column, @cells - 1), min(row, @cells - 1))
 }
 
-// This rounds just once, to a finest cell, so that all the levels agree on which side of a seam a
-// spot is.
 fn Rings.cell_in(self, level: Level, spot: Spot) -> (Int, Int) {
-  (origin, first) = (@first_lines(0), @first_lines(level))
-  (x, z) = (origin.0 + whole_cells(spot.x), origin.1 + whole_cells(spot.y))
-  ((x >> level) - first.0, (z >> level) - first.1)
-}
-
-fn whole_cells(cells: F64) -> Whole {
-  cells.floor().to_int(-max_ratio, max_ratio)
-    else panic("no rings are 1e15 of their finest cells wide")
+  (first_column, first_row) = @first_lines(level)
+  ((spot.column >> level) - first_column, (spot.row >> level) - first_row)
 }
 
 fn Rings.column_of(self, index: u32) -> Size { Int(index) % (@cells + 1) }
@@ -73,15 +98,11 @@ fn Rings.row_of(self, index: u32) -> Size { Int(index) / (@cells + 1) }
 
 // The shares of a triangle's corners that add up to a point, which are its barycentric coordinates.
 fn weights_of(corners: [Vec2<F64>; 3], point: Vec2<F64>) -> Vec3<F64> {
-  (a, b, c) = (corners[0] - point, corners[1] - point, corners[2] - point)
-  areas = vec3(b.cross(c), c.cross(a), a.cross(b))
-  areas / (areas.x + areas.y + areas.z)
+  // These are measured from a corner, since from a far point, rounding would lose the triangle.
+  (b, c, target) = (corners[1] - corners[0], corners[2] - corners[0], point - corners[0])
+  shares = vec2(target.cross(c), b.cross(target)) / b.cross(c)
+  vec3(1.0 - shares.x - shares.y, shares.x, shares.y)
 }
 
-// Rounding may leave a point that's on a triangle's side this far outside it, as a share of its
-// width.
-const side_tolerance = 1e-9
-
-fn is_inside(weights: Vec3<F64>) -> Bool {
-  min(weights.x, min(weights.y, weights.z)) >= -side_tolerance
-}
+// How far a point is inside a triangle, as a share of its width. It's negative outside.
+fn depth_inside(weights: Vec3<F64>) -> F64 { min(weights.x, min(weights.y, weights.z)) }

@@ -26,6 +26,16 @@ fn matches_heights(mesh: Mesh, surface: Surface) -> Bool {
   true
 }
 
+// Tries the middle of every triangle.
+fn floats_on(mesh: Mesh, surface: Surface, rings: Rings) -> Bool {
+  mesh.triangles.all(triangle => {
+    [a, b, c] = triangle
+    middle =
+      (mesh.vertices[a].position + mesh.vertices[b].position + mesh.vertices[c].position) / 3.0
+    surface.height_on_rings(rings, middle.xz()) is some(height) and height.is_near(middle.y, 1e-9)
+  })
+}
+
 fn main() {
   winds = [Wind { speed: 35.0, spread: 0.1 }, Wind { speed: 12.0, direction: 0.8 }]
   corner = vec2(-5e4, 3e4)
@@ -38,8 +48,10 @@ fn main() {
     check(matches_heights(mesh, surface), "a large mesh matches the heights")
   }
 
-  levels = surface.rings(Rings { center: corner, spacing: 0.125, cells: 128, levels: 32 })
+  rings = Rings { center: corner, spacing: 0.125, cells: 128, levels: 32 }
+  levels = surface.rings(rings)
   check(levels.all(faces_up), "no level of detail folds")
+  check(levels.all(level => floats_on(level, surface, rings)), "a boat floats on every level")
 
   options = Options { waves_per_wind: 10_000 }
   crowded = Sea.looping(winds, 1, Loop { size: 4096.0, period: 600.0 }, options)
