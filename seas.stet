@@ -22,6 +22,7 @@ part proofs/steepness
 part proofs/grids
 part proofs/rings
 part proofs/seams
+part proofs/floating
 
 import arrays
 import math { tau }

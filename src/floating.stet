@@ -22,6 +22,10 @@ const max_exact_spacings = 1e14
 // The height of the flat triangle of `rings(rings)` that's over this place, or none if no triangle
 // is. It may be inexact beyond 1e14 spacings from the origin.
 pub fn Surface.height_on_rings(self, rings: Rings, place: Place) -> F64? {
+  claim if result is some(height) and place.max_abs_component() <= 1e14 * rings.spacing {
+    @is_drawn_at(rings, place, height)
+  }
+
   var guess = @guess_on_rings(rings, place, rings.spot_under(place))
   for _ in 0..max_drawn_steps {
     if guess.height is some(height) { return height }
@@ -52,12 +56,14 @@ data RingGuess {
 }
 
 fn Surface.guess_on_rings(self, rings: Rings, place: Place, spot: Spot) -> RingGuess {
+  claim if result.height is some(found) { @is_drawn_at(rings, place, found) }
+
   covered = rings.nearest_covered(spot)
   triangle = rings.triangle_at(covered)
   at_rest = rings.corners_from(triangle, covered)
-  moved = arrays.map(triangle.corners, index => {
-    @ring_position(rings, triangle.level, rings.column_of(index), rings.row_of(index))
-  })
+  moved = @moved_corners(rings, triangle)
+  height = flat_height(moved, place)
+  prove if height is some(found) { @is_over(rings, triangle, place, found) }
 
   misses = arrays.map(moved, corner => (corner.xz() - place) / rings.spacing)
   weights = weights_of(at_rest, Vec2.zero())
@@ -73,8 +79,20 @@ fn Surface.guess_on_rings(self, rings: Rings, place: Place, spot: Spot) -> RingG
     miss: miss + past_edge,
     per_x: if past_edge.x == 0.0 { per_x } else { vec2(1.0, 0.0) },
     per_z: if past_edge.y == 0.0 { per_z } else { vec2(0.0, 1.0) },
-    height: flat_height(moved, place),
+    height,
   }
+}
+
+fn Surface.moved_corners(self, rings: Rings, triangle: RingTriangle) -> [Vec3<F64>; 3] {
+  proved require triangle.level < rings.levels
+
+  claim every i in 0..3 {
+    identical(result[i], @indexed_position(rings, triangle.level, triangle.corners[i]))
+  }
+
+  arrays.map(triangle.corners, index => {
+    @ring_position(rings, triangle.level, rings.column_of(index), rings.row_of(index))
+  })
 }
 
 // The waves can only squeeze so much of the way to the right spot into the miss. So this tells when
@@ -92,7 +110,11 @@ fn RingGuess.newton_step(self) -> Vec2<F64> {
 }
 
 // The height of a flat triangle over a place, or none if it isn't over it.
-fn flat_height(corners: [Vec3<F64>; 3], place: Vec2<F64>) -> F64? {
+fn flat_height(corners: [Vec3<F64>; 3], place: Place) -> F64? {
+  claim if result is some(height) {
+    is_flat_at(corners[0], corners[1], corners[2], place, height)
+  }
+
   weights = weights_of(arrays.map(corners, corner => corner.xz()), place)
   if depth_inside(weights) >= -side_tolerance { heights_of(corners).dot(weights) } else { none }
 }

@@ -33,6 +33,10 @@ pub fn Surface.rings(self, rings: Rings) -> List<Mesh> {
     rings.shares_sides(level, result[level].triangles, result[level + 1].triangles)
   }
 
+  claim every level, mesh in result {
+    @is_level(rings, level, mesh.vertices) and rings.is_covered(level, mesh.triangles, rings.cells)
+  }
+
   meshes = List.filled_by(rings.levels, level => @ring(rings, level))
   prove every level in 0..rings.levels - 1 {
     rings.shares_edge(level, meshes[level].vertices, meshes[level + 1].vertices)

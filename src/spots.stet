@@ -57,14 +57,23 @@ fn Rings.corners_from(self, triangle: RingTriangle, spot: Spot) -> [Vec2<F64>; 3
 
 // The spot has to be one that the rings cover.
 fn Rings.triangle_at(self, spot: Spot) -> RingTriangle {
+  claim @draws(result)
+
   (level, column, row) = @cell_at(spot)
 
   // On a level's edge, a triangle that's merged across two cells is listed under the second.
   second_column = if row == 0 or row == @cells - 1 { column | 1 } else { column }
   second_row = if column == 0 or column == @cells - 1 { row | 1 } else { row }
+  proof seconds_are_drawn(self, level, column, row)
   var best: RingTriangle? = none, best_depth = -F64.infinity()
   for (x, z) in [(column, row), (second_column, row), (column, second_row)] {
+    invariant if best is some(found) { @draws(found) }
+
+    prove @draws_cell(level, x, z)
+    prove @plain_halves(level, x, z) == @halves(level, x, z)
     for corners in @halves(level, x, z) {
+      invariant if best is some(found) { @draws(found) }
+
       if not has_area(corners) { continue }
       triangle = RingTriangle { level, corners }
       depth = depth_inside(weights_of(@corners_from(triangle, spot), Vec2.zero()))
@@ -77,8 +86,12 @@ fn Rings.triangle_at(self, spot: Spot) -> RingTriangle {
 
 // The finest level that reaches the spot, and the column and row of its cell there.
 fn Rings.cell_at(self, spot: Spot) -> (Level, Size, Size) {
+  claim @draws_cell(result.0, result.1, result.2)
+
   last = @levels - 1
   for level in 0..last {
+    invariant level == 0 or not @reaches(level - 1, spot)
+
     (column, row) = @cell_in(level, spot)
     if 0 <= column < @cells and 0 <= row < @cells { return (level, column, row) }
   }
