@@ -105,25 +105,6 @@ proof fn mesh_has_triangle(
   claim mesh.has_height(place, height)
 
   prove mesh.triangles.has(triangle.corners)
-
-  [a, b, c] = triangle.corners
-  mesh_has_vertex(surface, rings, triangle.level, mesh.vertices, a)
-  mesh_has_vertex(surface, rings, triangle.level, mesh.vertices, b)
-  mesh_has_vertex(surface, rings, triangle.level, mesh.vertices, c)
-}
-
-proof fn mesh_has_vertex(
-  surface: Surface,
-  rings: Rings,
-  level: Level,
-  vertices: [Point],
-  index: u32,
-) {
-  require surface.is_level(rings, level, vertices), index < vertices.size
-  claim identical(vertices[index].position, surface.indexed_position(rings, level, index))
-
-  (column, row) = (rings.column_of(index), rings.row_of(index))
-  prove column <= rings.cells and row <= rings.cells and row * (rings.cells + 1) + column == index
 }
 
 // A level has an even number of cells, and its hole is clear of its edge.

@@ -158,18 +158,6 @@ proof fn longer_come_first(trains: [Train], short: F64, long: F64) {
   }
 }
 
-proof fn filter_is_prefix(trains: [Train], least: F64, count: Int) {
-  require 0 <= count <= trains.size
-  require every i in 0..trains.size { (trains[i].wavelength >= least) == (i < count) }
-  decreases trains.size
-  claim identical(trains[..count], at_least(trains, least))
-
-  if trains.size > 0 {
-    n = trains.size - 1
-    filter_is_prefix(trains[..n], least, min(count, n))
-  }
-}
-
 proof fn faded_waves_vanish(trains: [Train], x: F64, z: F64, steady: Int, strength: F64) {
   require 0 <= steady <= trains.size, strength == 0.0
   decreases trains.size

@@ -56,15 +56,12 @@ data RingGuess {
 }
 
 fn Surface.guess_on_rings(self, rings: Rings, place: Place, spot: Spot) -> RingGuess {
-  claim if result.height is some(found) { @is_drawn_at(rings, place, found) }
+  claim if result.height is some(height) { @is_drawn_at(rings, place, height) }
 
   covered = rings.nearest_covered(spot)
   triangle = rings.triangle_at(covered)
   at_rest = rings.corners_from(triangle, covered)
   moved = @moved_corners(rings, triangle)
-  height = flat_height(moved, place)
-  prove if height is some(found) { @is_over(rings, triangle, place, found) }
-
   misses = arrays.map(moved, corner => (corner.xz() - place) / rings.spacing)
   weights = weights_of(at_rest, Vec2.zero())
   miss = blend(misses, weights)
@@ -79,7 +76,7 @@ fn Surface.guess_on_rings(self, rings: Rings, place: Place, spot: Spot) -> RingG
     miss: miss + past_edge,
     per_x: if past_edge.x == 0.0 { per_x } else { vec2(1.0, 0.0) },
     per_z: if past_edge.y == 0.0 { per_z } else { vec2(0.0, 1.0) },
-    height,
+    height: flat_height(moved, place),
   }
 }
 

@@ -42,8 +42,8 @@ pub fn Sea.for_spacing(self, spacing: Length) -> Sea {
 fn Surface.trains_for(self, spacing: F64) -> [Train] {
   claim identical(result, @trains.filter(train => train.wavelength >= 4.0 * spacing))
 
+  // The longest come first, so those that fit needn't be copied.
   count = @trains.partition_point(train => fits_spacing(train.wavelength, spacing))
-  proof filter_is_prefix(@trains, 4.0 * spacing, count)
   @trains[..count]
 }
 

@@ -72,8 +72,6 @@ fn Rings.triangle_at(self, spot: Spot) -> RingTriangle {
     prove @draws_cell(level, x, z)
     prove @plain_halves(level, x, z) == @halves(level, x, z)
     for corners in @halves(level, x, z) {
-      invariant if best is some(found) { @draws(found) }
-
       if not has_area(corners) { continue }
       triangle = RingTriangle { level, corners }
       depth = depth_inside(weights_of(@corners_from(triangle, spot), Vec2.zero()))
