@@ -24,7 +24,6 @@ part proofs/rings
 part proofs/seams
 part proofs/floating
 
-import arrays
 import math { tau }
 import random
 import vectors { Vec2, Vec3, vec2, vec3 }

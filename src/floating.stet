@@ -62,7 +62,7 @@ fn Surface.guess_on_rings(self, rings: Rings, place: Place, spot: Spot) -> RingG
   triangle = rings.triangle_at(covered)
   at_rest = rings.corners_from(triangle, covered)
   moved = @moved_corners(rings, triangle)
-  misses = arrays.map(moved, corner => (corner.xz() - place) / rings.spacing)
+  misses = map_corners(moved, corner => (corner.xz() - place) / rings.spacing)
   weights = weights_of(at_rest, Vec2.zero())
   miss = blend(misses, weights)
   cell = F64(1 << triangle.level)
@@ -87,7 +87,7 @@ fn Surface.moved_corners(self, rings: Rings, triangle: RingTriangle) -> [Vec3<F6
     identical(result[i], @indexed_position(rings, triangle.level, triangle.corners[i]))
   }
 
-  arrays.map(triangle.corners, index => {
+  map_corners(triangle.corners, index => {
     @ring_position(rings, triangle.level, rings.column_of(index), rings.row_of(index))
   })
 }
@@ -112,7 +112,7 @@ fn flat_height(corners: [Vec3<F64>; 3], place: Place) -> F64? {
     is_flat_at(corners[0], corners[1], corners[2], place, height)
   }
 
-  weights = weights_of(arrays.map(corners, corner => corner.xz()), place)
+  weights = weights_of(map_corners(corners, corner => corner.xz()), place)
   if depth_inside(weights) >= -side_tolerance { heights_of(corners).dot(weights) } else { none }
 }
 

@@ -50,7 +50,7 @@ fn Rings.nearest_covered(self, spot: Spot) -> Spot {
 
 // Where a triangle's corners rest, in the finest cells from a spot.
 fn Rings.corners_from(self, triangle: RingTriangle, spot: Spot) -> [Vec2<F64>; 3] {
-  arrays.map(triangle.corners, index => {
+  map_corners(triangle.corners, index => {
     @spot_of(triangle.level, @column_of(index), @row_of(index)).cells_from(spot)
   })
 }
@@ -106,6 +106,11 @@ fn Rings.cell_in(self, level: Level, spot: Spot) -> (Int, Int) {
 
 fn Rings.column_of(self, index: u32) -> Size { Int(index) % (@cells + 1) }
 fn Rings.row_of(self, index: u32) -> Size { Int(index) / (@cells + 1) }
+
+// Unlike `map`, this doesn't allocate a List.
+inline fn map_corners<From, To: Plain>(corners: [From; 3], change: fn(From) -> To) -> [To; 3] {
+  [change(corners[0]), change(corners[1]), change(corners[2])]
+}
 
 // The shares of a triangle's corners that add up to a point, which are its barycentric coordinates.
 fn weights_of(corners: [Vec2<F64>; 3], point: Vec2<F64>) -> Vec3<F64> {

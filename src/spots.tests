@@ -4,7 +4,7 @@ test "every triangle is found at the spots inside it" {
   meshes = Sea.new([], 1).at(0.0).rings(rings)
   for level, mesh in meshes {
     for corners in mesh.triangles {
-      [a, b, c] = arrays.map(corners, index => mesh.vertices[index].position.xz() - center)
+      [a, b, c] = map_corners(corners, index => mesh.vertices[index].position.xz() - center)
       for near in [a, b, c] {
         spot = rings.spot_under(center).plus(near * 0.97 + (a + b + c) * 0.01)
         expect rings.triangle_at(spot) == RingTriangle { level, corners }
