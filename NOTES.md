@@ -4,14 +4,18 @@
 None.
 
 ## Rules that must always hold
+These hold at every moment of a weather too.
+
 1. A boat floats on the water that the player sees. One that's floated on the rings is at the height that they draw, wherever they draw water: that of the flat triangle over its place, apart from rounding. On the whole sea, the height above a place is that of the surface point which the waves have carried there.
 2. The surface never folds over itself, whatever the winds, and no triangle of a mesh turns over within 1e14 spacings of the origin. That's every place for a spacing of 1 cm or more.
-3. A looping sea has no seam and no jump: every wave completes a whole number of cycles across the tile and in the period.
+3. A looping sea has no seam and no jump: every wave completes a whole number of cycles across the tile and in the period. A weather between seas with tiles of one size has no seam either, but needn't repeat in time.
 4. A mesh has no wave that's too short for it, which is under four spacings, and has every other wave.
 5. No crack shows between two levels of detail.
-6. The same winds, seed and options give every player the same sea.
-7. Slopes and velocities are those of the surface itself, and foam is only on crests. The one exception is a ring's faded edge, where normals ignore the slope that the fade adds.
+6. The same winds, seed and options give every player the same sea, and the same seas and changes give the same weather.
+7. Slopes and velocities are those of the surface itself, also while it changes, and foam is only on crests. The one exception is a ring's faded edge, where normals ignore the slope that the fade adds.
 8. No wave is higher, from trough to crest, than a seventh of its length, apart from rounding.
+9. A weather's water never jumps, however its changes follow or interrupt each other. Velocities may step only where a change is cut short.
+10. Up to a weather's first start, the water is the first sea's. From a change's end to the next start, it's that change's sea. Adding a change leaves the water before its start alone. All three hold bit for bit.
 
 ## Other rules
 - The water is deep, gravity is 9.81 m/s², and each wind has blown long enough to raise its full sea (the Pierson-Moskowitz spectrum). There's no shore, depth or fetch.
@@ -30,3 +34,9 @@ None.
 - In each ring but the last, the waves that the next ring lacks fade out over the outer eighth of its width on each side. For the README's sea, normals there are off by up to about 2°, or 4° with 32 cells.
 - A ring's `vertices` are its whole grid, including those in its hole, which no triangle uses.
 - `height_on_rings` gives none where no triangle is over the place, once the waves have moved the outermost edge. Within rounding of that edge, which is under a billionth of a cell, it may give either answer.
+- When a fraction u of a change has passed, the new sea's share is 6u⁵ − 15u⁴ + 10u³, and the old sea has the rest. The water has the waves of both, each with its own heading, length and period. A wave's squared amplitude and its sway are averaged by those shares, and count as 0 in a sea that lacks it.
+- A wave with exactly the same heading, length and period in both seas is one wave. Its phase turns by the new sea's share, the shorter way round, and upward on a tie. Waves so alike within one sea stay apart, and pair with the other's in listed order. Of other waves with equal lengths, the old sea's are listed first.
+- During a change, foam's threshold is averaged, and so is the square of the significant height that it goes by. For a thinned sea that's still the whole sea's height, so foam doesn't jump as a change starts or ends.
+- Changes happen in order of their starts. One that starts while another is under way cuts that one short for good, and its old sea is the sea of that moment. At that instant, velocities are the later change's, and so are those of that sea.
+- At its very start, a change has brought in no waves. So of changes with the same start, only the one that was given or added last has any effect.
+- A change ends at `start + duration`, as floats add up, so one that starts at that sum doesn't cut it short.
