@@ -20,9 +20,9 @@ pub fn is_close(a: Vec3<F64>, b: Vec3<F64>, tolerance: F64) -> Bool {
   (a - b).length() <= tolerance
 }
 
-pub type Weather = ripples | breeze | crossing | storm
+pub type Conditions = ripples | breeze | crossing | storm
 
-pub fn Weather.winds(self) -> List<Wind> {
+pub fn Conditions.winds(self) -> List<Wind> {
   match self {
     :ripples => [Wind { speed: 2.0 }]
     :breeze => [Wind { speed: 8.0, direction: 0.5 }]
@@ -32,18 +32,18 @@ pub fn Weather.winds(self) -> List<Wind> {
 }
 
 // Generated floats are mostly tiny or huge, so a place and a time are made from these.
-pub data Trial { weather: Weather, seed: Int, x: i16, z: i16, ticks: i16 }
+pub data Trial { conditions: Conditions, seed: Int, x: i16, z: i16, ticks: i16 }
 
-pub fn Trial.sea(self) -> Sea { Sea.new(@weather.winds(), @seed) }
+pub fn Trial.sea(self) -> Sea { Sea.new(@conditions.winds(), @seed) }
 pub fn Trial.place(self) -> Vec2<F64> { vec2(F64(@x), F64(@z)) * 0.037 }
 pub fn Trial.time(self) -> F64 { F64(@ticks) / 60.0 }
 
 // The loop changes the waves' speeds, and leaves out a storm's longest waves.
 pub fn Trial.sea_each_way(self, options: Options = Options {}) -> Sea {
   if each(false, true) {
-    Sea.looping(@weather.winds(), @seed, Loop { size: 60.0, period: 17.0 }, options)
+    Sea.looping(@conditions.winds(), @seed, Loop { size: 60.0, period: 17.0 }, options)
   } else {
-    Sea.new(@weather.winds(), @seed, options)
+    Sea.new(@conditions.winds(), @seed, options)
   }
 }
 

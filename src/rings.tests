@@ -20,7 +20,7 @@ fn open_sides(meshes: [Mesh]) -> Int {
 }
 
 fn small_sea(trial: Trial) -> Sea {
-  Sea.new(trial.weather.winds(), trial.seed, Options { waves_per_wind: 9 })
+  Sea.new(trial.conditions.winds(), trial.seed, Options { waves_per_wind: 9 })
 }
 
 test "the levels have no crack between them" (trial: Trial, is_wider: Bool) {
