@@ -18,6 +18,7 @@ part src/grids
 part src/rings
 part src/spots
 part src/floating
+part src/blends
 part proofs/steepness
 part proofs/grids
 part proofs/rings

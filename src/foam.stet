@@ -17,6 +17,9 @@ fn FoamRule.new(threshold: Fraction, significant_height: F64) -> FoamRule {
   FoamRule { threshold, roughness, crest_height: significant_height / 4.0 }
 }
 
+// The significant height that the rule goes by. A thinned sea's own is lower.
+fn FoamRule.sea_height(self) -> F64 { 4.0 * @crest_height }
+
 fn FoamRule.foam(self, height: F64, fall: F64) -> F64 {
   claim 0.0 <= result <= 1.0
   claim if height <= 0.0 { result == 0.0 }

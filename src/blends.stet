@@ -1,0 +1,113 @@
+// The seas that lie between an old sea and a new one.
+part of seas
+
+// How much of the water is each sea's. The lesser share is worked out directly, and not as what the
+// other leaves, so that a wave dies as smoothly as it grows.
+data Shares { before: F64, after: F64 }
+
+// The shares once this much of a change has passed.
+fn Shares.at(passed: Fraction) -> Shares {
+  lesser = eased(min(passed, 1.0 - passed))
+  if passed <= 0.5 {
+    Shares { before: 1.0 - lesser, after: lesser }
+  } else {
+    Shares { before: lesser, after: 1.0 - lesser }
+  }
+}
+
+fn eased(u: F64) -> F64 { u * u * u * (10.0 + u * (6.0 * u - 15.0)) }
+
+// This starts from the nearer number, so that two equal ones give just that number.
+fn Shares.average(self, before: F64, after: F64) -> F64 {
+  if @after <= @before {
+    before + (after - before) * @after
+  } else {
+    after + (before - after) * @before
+  }
+}
+
+// Unrelated waves add up by their squares, so a plain average would leave the sea slack halfway.
+fn Shares.average_by_squares(self, before: F64, after: F64) -> F64 {
+  @average(before * before, after * after).sqrt()
+}
+
+// One wave as it is in the old sea, and what becomes of it in the new one.
+data WavePair {
+  before: Wave,
+  amplitude_after: F64,
+  sway_after: F64,
+  turn: F64,  // How many cycles its phase gains.
+}
+
+fn WavePair.of(before: Wave, after: Wave) -> WavePair {
+  upward = (after.phase - before.phase).floor_mod(1.0)
+  turn = if upward <= 0.5 { upward } else { upward - 1.0 }
+  WavePair { before, amplitude_after: after.amplitude, sway_after: after.sway, turn }
+}
+
+fn WavePair.wave(self, shares: Shares) -> Wave {
+  phase = @before.phase + @turn * shares.after
+  Wave {
+    ..@before,
+    phase: phase - phase.floor(),
+    amplitude: shares.average_by_squares(@before.amplitude, @amplitude_after),
+    sway: shares.average(@before.sway, @sway_after),
+  }
+}
+
+// The wave as it counts in a sea that lacks it.
+fn Wave.flattened(self) -> Wave { Wave { ..self, amplitude: 0.0, sway: 0.0 } }
+
+fn Wave.is_like(self, other: Wave) -> Bool {
+  @direction == other.direction and @wavelength == other.wavelength and @period == other.period
+}
+
+// Lists the waves of both seas, longest first, with those that they share just once.
+fn pair_waves(before: Sea, after: Sea) -> List<WavePair> {
+  var pairs = before.waves.map(wave => WavePair.of(wave, wave.flattened()))
+  var is_paired = List.filled(before.waves.size, false)
+  for wave in after.waves {
+    if before.find_unpaired(wave, is_paired) is some(index) {
+      is_paired[index] = true
+      pairs[index] = WavePair.of(before.waves[index], wave)
+    } else {
+      pairs.push(WavePair.of(wave.flattened(), wave))
+    }
+  }
+
+  pairs.sorted_by(pair => -pair.before.wavelength)
+}
+
+// The index of the first wave that's like this one, and has no partner yet.
+fn Sea.find_unpaired(self, wave: Wave, is_paired: [Bool]) -> Size? {
+  first = @waves.partition_point(other => other.wavelength > wave.wavelength)
+  end = @waves.partition_point(other => other.wavelength >= wave.wavelength)
+  for index in first..end {
+    if not is_paired[index] and @waves[index].is_like(wave) { return index }
+  }
+
+  none
+}
+
+// Two seas with their waves paired up, so that any sea between them takes one pass to make.
+type Blend { pairs: List<WavePair>, foam_before: FoamRule, foam_after: FoamRule }
+
+fn Blend.new(before: Sea, after: Sea) -> Blend {
+  Blend {
+    pairs: pair_waves(before, after),
+    foam_before: before.foam_rule,
+    foam_after: after.foam_rule,
+  }
+}
+
+// Its total squeeze is the average of the two seas', so it can't fold either.
+fn Blend.sea(self, shares: Shares) -> Sea {
+  // allow(slow-guard): It's one more pass over the waves.
+  Sea {
+    waves: @pairs.map(pair => pair.wave(shares)),
+    foam_rule: FoamRule.new(
+      shares.average(@foam_before.threshold, @foam_after.threshold),
+      shares.average_by_squares(@foam_before.sea_height(), @foam_after.sea_height()),
+    ),
+  }
+}
