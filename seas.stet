@@ -19,6 +19,7 @@ part src/rings
 part src/spots
 part src/floating
 part src/blends
+part src/weather
 part proofs/steepness
 part proofs/grids
 part proofs/rings

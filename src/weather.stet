@@ -1,0 +1,61 @@
+// Takes the water from one sea to the next as time passes.
+part of seas
+
+// The water becomes this sea, over `duration` seconds from the time `start`.
+pub data Change { sea: Sea, start: Finite, duration: Period }
+
+// A first sea and the changes that follow it. One Weather serves for all times, in any order.
+pub type Weather { first: Sea, stages: List<Stage> }
+
+// A change, with its blend from whatever the sea is at its start. That's kept so that a frame never
+// has to go through the changes before it.
+type Stage { change: Change, blend: Blend }
+
+// The changes may be in any order. Of those with the same start, the last one cuts the others short
+// before they've done anything.
+pub fn Weather.new(take first: Sea, changes: [Change] = []) -> Weather {
+  var weather = Weather { first, stages: [] }
+  for change in take changes.sorted_by(change => change.start) { weather.add(change) }
+
+  weather
+}
+
+// Adds a change, as if it had been given last. The water before its start stays the same.
+pub fn Weather.add(edit self, take change: Change) {
+  index = @count_before(change.start)
+  if @has_start_at(index, change.start) { _ = @stages.remove(index) }
+  blend = Blend.new(@sea_at(change.start), change.sea)
+  @stages.insert(index, Stage { change, blend })
+
+  // The next change has a new old sea, and so does each one after it that cuts another short.
+  for later in index + 1..@stages.size {
+    start = @stages[later].change.start
+    if later > index + 1 and @stages[later - 1].change.is_over(start) { break }
+    @stages[later].blend = Blend.new(@stages[later - 1].sea_at(start), @stages[later].change.sea)
+  }
+}
+
+// An ordinary sea with the waves as they are at this time, for a shader, a forecast or culling.
+pub fn Weather.sea_at(self, time: Finite) -> Sea {
+  count = @count_before(time)
+  if count == 0 { @first } else { @stages[count - 1].sea_at(time) }
+}
+
+// How many changes start before this time. One that starts just then has done nothing yet.
+fn Weather.count_before(self, time: Finite) -> Size {
+  @stages.partition_point(stage => stage.change.start < time)
+}
+
+fn Weather.has_start_at(self, index: Size, time: Finite) -> Bool {
+  @stages.get(index) is some(stage) and stage.change.start == time
+}
+
+// The time has to be after the change's start.
+fn Stage.sea_at(self, time: Finite) -> Sea {
+  if @change.is_over(time) { @change.sea } else { @blend.sea(Shares.at(@change.passed(time))) }
+}
+
+// This adds as a game would to start the next change, so that rounding can't cut this one short.
+fn Change.is_over(self, time: Finite) -> Bool { time >= @start + @duration }
+
+fn Change.passed(self, time: Finite) -> Fraction { (time - @start) / @duration }

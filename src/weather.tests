@@ -1,0 +1,242 @@
+import ./model { Conditions, carried, is_close }
+
+const place = vec2(20.0, 5.0)
+
+fn calm() -> Sea { Sea.new([], 1) }
+fn breeze() -> Sea { Sea.new([Wind { speed: 5.0 }], 1) }
+
+fn to_gale(options: Options = Options {}) -> Change {
+  sea = Sea.new([Wind { speed: 15.0, direction: 1.2 }], 2, options)
+  Change { sea, start: 100.0, duration: 60.0 }
+}
+
+fn rising() -> Weather { Weather.new(breeze(), [to_gale()]) }
+
+fn height_at(weather: Weather, time: F64) -> F64 { weather.sea_at(time).at(time).height(place) }
+
+test "the rising weather is the breeze until its start, and the gale from its end" {
+  for time in [-1e300, 0.0, 100.0] { expect rising().sea_at(time) == breeze() }
+  for time in [160.0, 161.0, 1e300] { expect rising().sea_at(time) == to_gale().sea }
+  expect breeze().waves.size == 48 and to_gale().sea.waves.size == 48
+}
+
+test "the rising weather has the waves of both seas in between" {
+  (time, significant, height) =
+    each((115.0, 1.618996, 0.653124), (130.0, 3.402888, 0.953848), (145.0, 4.531903, -2.329598))
+
+  sea = rising().sea_at(time)
+  expect sea.waves.size == 96 and sea.significant_height().is_near(significant, 5e-7)
+  expect height_at(rising(), time).is_near(height, 5e-7)
+}
+
+test "a sea that gains a wind keeps the first wind's waves" {
+  first = Sea.new([Wind { speed: 10.0 }], 7)
+  both = Sea.new([Wind { speed: 10.0 }, Wind { speed: 5.0, direction: 1.2 }], 7)
+  weather = Weather.new(first, [Change { ..to_gale(), sea: both }])
+  sea = weather.sea_at(130.0)
+  expect sea.waves.size == 96 and sea.significant_height().is_near(2.158675, 5e-7)
+  expect first.waves.all(wave => sea.waves.any(kept => Wave { ..kept, sway: wave.sway } == wave))
+  expect height_at(weather, 130.0).is_near(-0.742866, 5e-7)
+}
+
+test "a sea that changes to itself is as it would be with no change" {
+  sea = Sea.new([Wind { speed: 10.0 }], 7)
+  weather = each(Weather.new(sea), Weather.new(sea, [Change { ..to_gale(), sea }]))
+  expect weather.sea_at(130.0).waves.size == 48
+  expect height_at(weather, 130.0).is_near(-0.797782, 5e-7)
+}
+
+fn tiled(speed: Speed) -> Sea {
+  Sea.looping([Wind { speed }], 7, Loop { size: 200.0, period: 30.0 })
+}
+
+fn rising_tiles() -> Weather {
+  Weather.new(tiled(15.0), [Change { ..to_gale(), sea: tiled(20.0) }])
+}
+
+test "looping seas share the waves that they both have" {
+  (time, count, amplitude, phase) = each(
+    (100.0, 42, 1.004130, 0.934764),
+    (130.0, 76, 1.672360, 0.162411),
+    (160.0, 38, 2.141331, 0.390057),
+  )
+
+  waves = rising_tiles().sea_at(time).waves
+  [wave] = waves.filter(wave => wave.wavelength == 200.0 and wave.direction == vec2(1.0, 0.0))
+    else panic("it has one such wave")
+  expect waves.size == count
+  expect wave.amplitude.is_near(amplitude, 5e-7) and wave.phase.is_near(phase, 5e-7)
+  if time == 130.0 { expect wave.sway.is_near(1.049679, 5e-7) }
+}
+
+// The rising weather, cut short by a calm, with its changes given and added in each order.
+fn calmed_each_way() -> Weather {
+  to_calm = Change { sea: calm(), start: 130.0, duration: 20.0 }
+  changes = each([to_gale(), to_calm], [to_calm, to_gale()])
+  given = each(0, 1, 2)
+  var weather = Weather.new(breeze(), changes[..given])
+  for change in changes[given..] { weather.add(change) }
+
+  weather
+}
+
+test "a change that starts during another cuts it short for good" {
+  weather = calmed_each_way()
+  for time in [115.0, 130.0] { expect weather.sea_at(time) == rising().sea_at(time) }
+  expect weather.sea_at(140.0).significant_height().is_near(2.406205, 5e-7)
+  expect height_at(weather, 140.0).is_near(0.958089, 5e-7)
+  for time in [150.0, 155.0, 170.0] { expect weather.sea_at(time).waves.is_empty() }
+}
+
+test "of two changes with one start, the first leaves no trace" {
+  first = Change { sea: each(calm(), tiled(15.0)), start: 100.0, duration: 20.0 }
+  weather = Weather.new(breeze(), [first, to_gale()])
+  for time in [100.0, 115.0, 130.0, 160.0] { expect weather.sea_at(time) == rising().sea_at(time) }
+  expect weather.sea_at(130.0).waves.size == 96
+}
+
+test "starts of zero and negative zero are a tie" {
+  (first, second) = each((0.0, -0.0), (-0.0, 0.0))
+  changes = [
+    Change { ..to_gale(), start: first },
+    Change { sea: calm(), start: second, duration: 1.0 },
+  ]
+  expect Weather.new(breeze(), changes).sea_at(60.0) == calm()
+}
+
+test "a change that starts as another ends doesn't cut it short" (tenths: u16, thousandths: u16) {
+  first = Change {
+    ..to_gale(),
+    start: F64(tenths) / 10.0,
+    duration: F64(1 + Int(thousandths)) / 1e3,
+  }
+
+  end = first.start + first.duration
+  weather = Weather.new(breeze(), [first, Change { sea: calm(), start: end, duration: 2.0 }])
+  expect weather.sea_at(end) == first.sea and weather.sea_at(end + 1.0).waves.size == 48
+}
+
+// A generated sea. There are few of them, so that two often share some waves or all.
+data Pick { conditions: Conditions, is_reseeded: Bool, form: Form }
+
+type Form = open | looping | thinned | upright | doubled | calm
+
+fn Pick.sea(self) -> Sea {
+  (winds, seed) = (@conditions.winds(), Int(@is_reseeded))
+  options = Options { waves_per_wind: 5 }
+  sea = Sea.new(winds, seed, options)
+  match @form {
+    :open => sea
+    :looping => Sea.looping(winds, seed, Loop { size: 120.0, period: 17.0 }, options)
+    :thinned => sea.for_spacing(2.0)
+    :upright => Sea.new(winds, seed, Options { ..options, steepness: 0.1, foam_threshold: 0.05 })
+    :doubled =>
+      Sea.of_waves(sea.waves + sea.waves.map(wave => Wave { ..wave, phase: 0.3 }), options)
+    :calm => calm()
+  }
+}
+
+// Its times are whole seconds, so that changes often start together, or just as another ends.
+data Step { pick: Pick, start: u8, duration: u8 }
+
+data Plan { first: Pick, steps: List<Step> } where steps.size <= 6
+
+fn Step.change(self) -> Change {
+  Change { sea: @pick.sea(), start: F64(@start % 12), duration: F64(1 + @duration % 8) }
+}
+
+fn Plan.changes(self) -> List<Change> { @steps.map(step => step.change()) }
+fn Plan.weather(self) -> Weather { Weather.new(@first.sea(), @changes()) }
+
+// The rules in NOTES.md, worked out from the first sea each time.
+data PlainSea { waves: List<Wave>, threshold: F64, height: F64 }
+
+fn PlainSea.of(sea: Sea) -> PlainSea {
+  PlainSea {
+    waves: sea.waves,
+    threshold: sea.foam_rule.threshold,
+    height: sea.foam_rule.roughness.powi(4),
+  }
+}
+
+fn plain_weather(first: Sea, changes: [Change], time: F64) -> PlainSea {
+  var sea = PlainSea.of(first)
+  begun = changes.filter(change => change.start <= time).sorted_by(change => change.start)
+  for index, change in begun {
+    until = if index + 1 < begun.size { begun[index + 1].start } else { time }
+    sea = plain_change(sea, PlainSea.of(change.sea), (until - change.start) / change.duration)
+  }
+
+  sea
+}
+
+fn plain_change(from: PlainSea, to: PlainSea, u: F64) -> PlainSea {
+  if u <= 0.0 { return from }
+  if u >= 1.0 { return to }
+  share = 6.0 * u.powi(5) - 15.0 * u.powi(4) + 10.0 * u.powi(3)
+  var waves = List<Wave>(), unpaired = copy to.waves
+  for wave in from.waves {
+    found = unpaired.find_where(other => {
+      Wave { ..other, phase: wave.phase, amplitude: wave.amplitude, sway: wave.sway } == wave
+    })
+
+    other = if found is some(index) { unpaired.remove(index) } else { absent(wave) }
+    waves.push(plain_wave(wave, other, share))
+  }
+
+  for wave in unpaired { waves.push(plain_wave(absent(wave), wave, share)) }
+
+  PlainSea {
+    waves: waves.sorted_by(wave => -wave.wavelength),
+    threshold: (1.0 - share) * from.threshold + share * to.threshold,
+    height: ((1.0 - share) * from.height.powi(2) + share * to.height.powi(2)).sqrt(),
+  }
+}
+
+fn absent(wave: Wave) -> Wave { Wave { ..wave, amplitude: 0.0, sway: 0.0 } }
+
+fn plain_wave(from: Wave, to: Wave, share: F64) -> Wave {
+  var turn = to.phase - from.phase
+  while turn > 0.5 { turn -= 1.0 }
+  while turn <= -0.5 { turn += 1.0 }
+
+  Wave {
+    ..from,
+    phase: from.phase + share * turn,
+    amplitude: ((1.0 - share) * from.amplitude.powi(2) + share * to.amplitude.powi(2)).sqrt(),
+    sway: (1.0 - share) * from.sway + share * to.sway,
+  }
+}
+
+// Every start and end that a plan can have, and times between them.
+const plan_times: List<F64> = List.filled_by(41, step => F64(step) / 2.0 - 0.5)
+
+test "a weather's seas are those of the plain rules" (plan: Plan) {
+  (weather, first, changes) = (plan.weather(), plan.first.sea(), plan.changes())
+  for time in plan_times {
+    (found, plain) = (PlainSea.of(weather.sea_at(time)), plain_weather(first, changes, time))
+    expect found.threshold.is_near(plain.threshold, 1e-12)
+    expect found.height.is_near(plain.height, 1e-10)
+    expect found.waves.size == plain.waves.size
+    for index, wave in plain.waves {
+      expect is_close(
+        carried([found.waves[index]], place, time),
+        carried([wave], place, time),
+        1e-9,
+      )
+    }
+  }
+}
+
+test "adding a change is like giving it last, and leaves the water before it alone" (plan: Plan) {
+  var weather = Weather.new(plan.first.sea())
+  for change in plan.changes() {
+    before = copy weather
+    weather.add(change)
+    for time in plan_times.filter(time => time <= change.start) {
+      expect weather.sea_at(time) == before.sea_at(time)
+    }
+  }
+
+  expect weather == plan.weather()
+}
