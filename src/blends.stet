@@ -17,6 +17,9 @@ fn Shares.at(passed: Fraction) -> Shares {
 
 fn eased(u: F64) -> F64 { u * u * u * (10.0 + u * (6.0 * u - 15.0)) }
 
+// How fast that rises as u does.
+fn eased_slope(u: F64) -> F64 { 30.0 * (u * (1.0 - u)).powi(2) }
+
 // This starts from the nearer number, so that two equal ones give just that number.
 fn Shares.average(self, before: F64, after: F64) -> F64 {
   if @after <= @before {
@@ -52,6 +55,16 @@ fn WavePair.wave(self, shares: Shares) -> Wave {
     phase: phase - phase.floor(),
     amplitude: shares.average_by_squares(@before.amplitude, @amplitude_after),
     sway: shares.average(@before.sway, @sway_after),
+  }
+}
+
+// `wave` is this one as it is now, and `rate` is how much the new sea's share gains in a second.
+fn WavePair.growth(self, wave: Wave, rate: F64) -> Growth {
+  squares = @amplitude_after * @amplitude_after - @before.amplitude * @before.amplitude
+  Growth {
+    // The easing brings a wave in and out at no speed.
+    height: if wave.amplitude == 0.0 { 0.0 } else { squares * rate / (2.0 * wave.amplitude) },
+    shift: wave.direction * ((@before.sway - @sway_after) * rate),
   }
 }
 
@@ -109,5 +122,16 @@ fn Blend.sea(self, shares: Shares) -> Sea {
       shares.average(@foam_before.threshold, @foam_after.threshold),
       shares.average_by_squares(@foam_before.sea_height(), @foam_after.sea_height()),
     ),
+  }
+}
+
+// The surface of that sea, while the new sea's share gains `rate` in a second.
+fn Blend.surface(self, shares: Shares, rate: F64, time: Finite) -> Surface {
+  sea = @sea(shares)
+  Surface {
+    trains: List.filled_by(@pairs.size, i => sea.waves[i].at(time, @pairs[i].turn * rate)),
+    growths: List.filled_by(@pairs.size, i => @pairs[i].growth(sea.waves[i], rate)),
+    max_sway: sea.max_sway(),
+    foam_rule: sea.foam_rule,
   }
 }

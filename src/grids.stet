@@ -56,7 +56,16 @@ simd fn Surface.follow_grid(
         strengths[k] = min(row_strength, fade.strength(first + k, xs.size))
       }
 
-      motions = strip_motions(trains, strip_angles, row_angles, fade.steady, strengths)
+      var motions = strip_motions(trains, strip_angles, row_angles, fade.steady, strengths)
+      if not @growths.is_empty() {
+        growths =
+          strip_growths(@growths[..trains.size], strip_angles, row_angles, fade.steady, strengths)
+        for k in 0..lanes {
+          motions[k].cosine.flow += growths[k].xz()
+          motions[k].sine.climb += growths[k].y
+        }
+      }
+
       for k in 0..min(lanes, xs.size - first) {
         invariant are_placed(points, trains, xs, zs, fade)
 
@@ -191,6 +200,30 @@ inline fn strip_motions(
   }
 
   motions
+}
+
+// The velocity that the waves' growth adds in each lane.
+inline fn strip_growths(
+  growths: [Growth],
+  strip_angles: [StripAngles],
+  row_angles: [Vec2<F64>],
+  steady: Size,
+  strengths: Lanes,
+) -> [Vec3<F64>; lanes] {
+  require strip_angles.size == growths.size, row_angles.size == growths.size
+
+  var x = [0.0; lanes], y = [0.0; lanes], z = [0.0; lanes]
+  for index, growth in growths {
+    angles = strip_angles[index].turned(row_angles[index], index >= steady, strengths)
+    add_product(edit x, growth.shift.x, angles.sine)
+    add_product(edit y, growth.height, angles.cosine)
+    add_product(edit z, growth.shift.y, angles.sine)
+  }
+
+  var velocities = [vec3(0.0, 0.0, 0.0); lanes]
+  for k in 0..lanes { velocities[k] = vec3(x[k], y[k], z[k]) }
+
+  velocities
 }
 
 // Adds the z part to each angle, and scales a fading wave's cosines and sines by their strengths.

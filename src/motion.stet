@@ -31,9 +31,10 @@ data Train {
   sine: SineTerms,
 }
 
-fn Wave.at(self, time: Finite) -> Train {
+// `turning` is how many cycles a second a change of weather is adding to the wave's phase.
+fn Wave.at(self, time: Finite, turning: F64 = 0.0) -> Train {
   wavenumber = tau / @wavelength
-  frequency = tau / @period
+  frequency = tau / @period - tau * turning
   Train {
     wavelength: @wavelength,
     cycles_per_meter: @direction / @wavelength,
@@ -52,6 +53,15 @@ fn Wave.at(self, time: Finite) -> Train {
       climb: @amplitude * frequency,
     },
   }
+}
+
+// How fast a change of weather is adding to a train's height and to its shift. These are kept apart
+// from its other terms, so that a steady sea doesn't pay for them.
+data Growth { height: F64, shift: Vec2<F64> }
+
+// What that adds to the velocity of a point.
+inline fn Growth.velocity(self, cosine: F64, sine: F64) -> Vec3<F64> {
+  vec3(@shift.x * sine, @height * cosine, @shift.y * sine)
 }
 
 // Drops the whole cycles, so that what's added to the angle later isn't lost in rounding.
@@ -84,6 +94,31 @@ simd fn motion_at(trains: [Train], place: Vec2<F64>, offset: Vec2<F64>) -> Motio
   }
 
   motion
+}
+
+// The same motion, and the velocity that the waves' growth adds to it. Sharing the loop with
+// motion_at, by an inline helper, made every height a tenth slower.
+simd fn growing_motion_at(
+  trains: [Train],
+  growths: [Growth],
+  place: Vec2<F64>,
+  offset: Vec2<F64>,
+) -> (Motion, Vec3<F64>) {
+  var motion = Motion {}, velocity = vec3(0.0, 0.0, 0.0)
+  for number, batch in trains.chunks(batch_size) {
+    var angles = [0.0; batch_size], cosines = [0.0; batch_size], sines = [0.0; batch_size]
+    for k, train in batch {
+      angles[k] = train.angle_at(place) + tau * train.cycles_per_meter.dot(offset)
+    }
+
+    for k in 0..batch_size { (cosines[k], sines[k]) = (angles[k].cos(), angles[k].sin()) }
+    for k, train in batch {
+      motion.add(train, cosines[k], sines[k])
+      velocity += growths[number * batch_size + k].velocity(cosines[k], sines[k])
+    }
+  }
+
+  (motion, velocity)
 }
 
 // Turns a short step on the moving surface into the step between the same two points at rest. The

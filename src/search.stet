@@ -17,14 +17,13 @@ fn Guess.of(trains: [Train], place: Vec2<F64>, offset: Vec2<F64>) -> Guess {
   Guess { offset, motion, miss: offset + motion.sine.shift }
 }
 
-fn motion_above(trains: [Train], place: Vec2<F64>, max_sway: F64) -> Motion {
-  claim any offset: Vec2<F64> {
-    identical(result, motion_at(trains, place, offset)) and arrives(offset, result, max_sway)
-  }
+fn find_above(trains: [Train], place: Vec2<F64>, max_sway: F64) -> Guess {
+  claim identical(result.motion, motion_at(trains, place, result.offset))
+  claim arrives(result.offset, result.motion, max_sway)
 
   var guess = Guess.of(trains, place, Vec2.zero())
   for _ in 0..max_search_steps {
-    if guess.miss.length() <= search_tolerance * max_sway { return guess.motion }
+    if guess.miss.length() <= search_tolerance * max_sway { return guess }
     guess = guess.improved(trains, place)
   }
 

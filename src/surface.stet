@@ -5,7 +5,12 @@ part of seas
 pub type Place = Vec2<F64> where it.x.abs() <= 1e12 and it.y.abs() <= 1e12
 
 // Make one for each frame, and use it for both the boats and the meshes.
-pub type Surface { trains: List<Train>, max_sway: F64, foam_rule: FoamRule }
+pub type Surface {
+  trains: List<Train>,
+  growths: List<Growth> = [],  // There's one for each train during a change, and otherwise none.
+  max_sway: F64,
+  foam_rule: FoamRule,
+}
   // A ring relies on this to fade out its shortest waves.
   claim is_longest_first(@trains)
 
@@ -45,14 +50,18 @@ pub fn Surface.above(self, place: Place) -> Point {
   claim @is_carried_over(place, result.position.y)
   claim result.has_valid_foam()
 
-  @point(place, motion_above(@trains, place, @max_sway))
+  found = find_above(@trains, place, @max_sway)
+  point = @point(place, found.motion)
+  if @growths.is_empty() { return point }
+  (_, growth) = growing_motion_at(@trains, @growths, place, found.offset)
+  point.sped_up(growth)
 }
 
 // How far the water at this place is above its still level.
 pub fn Surface.height(self, place: Place) -> F64 {
   claim @is_carried_over(place, result)
 
-  @above(place).position.y
+  find_above(@trains, place, @max_sway).motion.cosine.height
 }
 
 // Whether the waves have carried some point to this height, over this place.
@@ -68,9 +77,16 @@ spec fn Surface.is_carried_over(self, place: Place, height: F64) -> Bool {
 pub fn Surface.follow(self, rest: Place) -> Point {
   claim result.has_valid_foam()
 
-  motion = motion_at(@trains, rest, Vec2.zero())
-  @point(rest + motion.sine.shift, motion)
+  if @growths.is_empty() {
+    motion = motion_at(@trains, rest, Vec2.zero())
+    @point(rest + motion.sine.shift, motion)
+  } else {
+    (motion, growth) = growing_motion_at(@trains, @growths, rest, Vec2.zero())
+    @point(rest + motion.sine.shift, motion).sped_up(growth)
+  }
 }
+
+fn Point.sped_up(self, extra: Vec3<F64>) -> Point { Point { ..self, velocity: @velocity + extra } }
 
 fn Surface.point(self, place: Vec2<F64>, motion: Motion) -> Point {
   claim result.has_valid_foam()

@@ -35,7 +35,18 @@ pub fn Weather.add(edit self, take change: Change) {
   }
 }
 
-// An ordinary sea with the waves as they are at this time, for a shader, a forecast or culling.
+// The water at any time. Its velocities include the waves' growing, dying and turning.
+pub fn Weather.at(self, time: Finite) -> Surface {
+  count = @count_before(time)
+  if count == 0 { return @first.at(time) }
+
+  // A change begins at no speed, so the water then moves as its old sea's would.
+  if @has_start_at(count, time) { return @sea_at(time).at(time) }
+  @stages[count - 1].at(time)
+}
+
+// An ordinary sea with the waves as they are at this time, for a shader, a forecast or culling. Its
+// surface at that time is the weather's, apart from velocities.
 pub fn Weather.sea_at(self, time: Finite) -> Sea {
   count = @count_before(time)
   if count == 0 { @first } else { @stages[count - 1].sea_at(time) }
@@ -53,6 +64,12 @@ fn Weather.has_start_at(self, index: Size, time: Finite) -> Bool {
 // The time has to be after the change's start.
 fn Stage.sea_at(self, time: Finite) -> Sea {
   if @change.is_over(time) { @change.sea } else { @blend.sea(Shares.at(@change.passed(time))) }
+}
+
+fn Stage.at(self, time: Finite) -> Surface {
+  if @change.is_over(time) { return @change.sea.at(time) }
+  passed = @change.passed(time)
+  @blend.surface(Shares.at(passed), eased_slope(passed) / @change.duration, time)
 }
 
 // This adds as a game would to start the next change, so that rounding can't cut this one short.

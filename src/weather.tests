@@ -12,12 +12,18 @@ fn to_gale(options: Options = Options {}) -> Change {
 
 fn rising() -> Weather { Weather.new(breeze(), [to_gale()]) }
 
-fn height_at(weather: Weather, time: F64) -> F64 { weather.sea_at(time).at(time).height(place) }
+fn height_at(weather: Weather, time: F64) -> F64 { weather.at(time).height(place) }
+
+fn has_velocity(surface: Surface, expected: Vec3<F64>, over: Place = place) -> Bool {
+  error = surface.above(over).velocity - expected
+  [error.x, error.y, error.z].all(part => part.abs() <= 5e-5)
+}
 
 test "the rising weather is the breeze until its start, and the gale from its end" {
-  for time in [-1e300, 0.0, 100.0] { expect rising().sea_at(time) == breeze() }
-  for time in [160.0, 161.0, 1e300] { expect rising().sea_at(time) == to_gale().sea }
-  expect breeze().waves.size == 48 and to_gale().sea.waves.size == 48
+  time = each(-1e300, 0.0, 100.0, 160.0, 161.0, 1e300)
+  sea = if time <= 100.0 { breeze() } else { to_gale().sea }
+  expect rising().sea_at(time) == sea and rising().at(time) == sea.at(time)
+  expect sea.waves.size == 48
 }
 
 test "the rising weather has the waves of both seas in between" {
@@ -27,6 +33,35 @@ test "the rising weather has the waves of both seas in between" {
   sea = rising().sea_at(time)
   expect sea.waves.size == 96 and sea.significant_height().is_near(significant, 5e-7)
   expect height_at(rising(), time).is_near(height, 5e-7)
+}
+
+test "a weather's velocity includes the waves' growth, and its sea's doesn't" {
+  expect has_velocity(rising().at(130.0), vec3(0.2088, 0.0188, 0.1289))
+  held = rising().sea_at(130.0).at(130.0)
+  expect held.height(place) == height_at(rising(), 130.0)
+  expect has_velocity(held, vec3(0.2327, -0.0148, 0.1276))
+}
+
+test "a gale rises from a calm in two seconds" {
+  surface = Weather.new(calm(), [Change { ..to_gale(), start: 0.0, duration: 2.0 }]).at(0.5)
+  expect surface.height(place).is_near(0.677080, 5e-7)
+  expect has_velocity(surface, vec3(0.0389, 1.5161, 0.2259))
+}
+
+test "a boat floats on the rising weather's rings" {
+  (surface, rings) = (rising().at(130.0), Rings { center: place, spacing: 0.125 })
+  for (x, z, drawn) in [(20.0, 5.0, 0.954294), (23.8, 5.0, 0.661608), (5.0, -80.0, -0.591232)] {
+    expect surface.height_on_rings(rings, vec2(x, z)) is some(height)
+      and height.is_near(drawn, 5e-7)
+  }
+
+  expect surface.height_on_rings(rings, vec2(200.0, 5.0)) is none
+}
+
+test "the rising weather's foam goes by both seas' thresholds" {
+  (options, foam) = each((Options {}, 0.1979), (Options { foam_threshold: 0.1 }, 0.8646))
+  surface = Weather.new(breeze(), [to_gale(options)]).at(130.0)
+  expect surface.above(vec2(5.0, 5.0)).foam.is_near(foam, 5e-5)
 }
 
 test "a sea that gains a wind keeps the first wind's waves" {
@@ -69,6 +104,12 @@ test "looping seas share the waves that they both have" {
   if time == 130.0 { expect wave.sway.is_near(1.049679, 5e-7) }
 }
 
+test "a change between looping seas has no seam" {
+  (surface, over) = (rising_tiles().at(130.0), each(place, vec2(220.0, -195.0)))
+  expect surface.height(over).is_near(0.630929, 5e-7)
+  expect has_velocity(surface, vec3(0.0658, 1.4352, 0.5566), over)
+}
+
 // The rising weather, cut short by a calm, with its changes given and added in each order.
 fn calmed_each_way() -> Weather {
   to_calm = Change { sea: calm(), start: 130.0, duration: 20.0 }
@@ -82,7 +123,12 @@ fn calmed_each_way() -> Weather {
 
 test "a change that starts during another cuts it short for good" {
   weather = calmed_each_way()
-  for time in [115.0, 130.0] { expect weather.sea_at(time) == rising().sea_at(time) }
+  for time in [115.0, 130.0] {
+    expect weather.sea_at(time) == rising().sea_at(time)
+    expect height_at(weather, time) == height_at(rising(), time)
+  }
+
+  expect has_velocity(weather.at(130.0), vec3(0.2327, -0.0148, 0.1276))
   expect weather.sea_at(140.0).significant_height().is_near(2.406205, 5e-7)
   expect height_at(weather, 140.0).is_near(0.958089, 5e-7)
   for time in [150.0, 155.0, 170.0] { expect weather.sea_at(time).waves.is_empty() }
@@ -91,7 +137,10 @@ test "a change that starts during another cuts it short for good" {
 test "of two changes with one start, the first leaves no trace" {
   first = Change { sea: each(calm(), tiled(15.0)), start: 100.0, duration: 20.0 }
   weather = Weather.new(breeze(), [first, to_gale()])
-  for time in [100.0, 115.0, 130.0, 160.0] { expect weather.sea_at(time) == rising().sea_at(time) }
+  for time in [100.0, 115.0, 130.0, 160.0] {
+    expect weather.sea_at(time) == rising().sea_at(time) and weather.at(time) == rising().at(time)
+  }
+
   expect weather.sea_at(130.0).waves.size == 96
 }
 
@@ -235,8 +284,83 @@ test "adding a change is like giving it last, and leaves the water before it alo
     weather.add(change)
     for time in plan_times.filter(time => time <= change.start) {
       expect weather.sea_at(time) == before.sea_at(time)
+      if time < change.start { expect weather.at(time) == before.at(time) }
     }
   }
 
   expect weather == plan.weather()
+}
+
+test "a weather's surface is that of its sea, apart from velocities" (plan: Plan) {
+  weather = plan.weather()
+  for time in plan_times {
+    (surface, held) = (weather.at(time), weather.sea_at(time).at(time))
+    for (point, other) in [
+      (surface.above(place), held.above(place)),
+      (surface.follow(place), held.follow(place)),
+    ] {
+      expect Point { ..point, velocity: other.velocity } == other
+    }
+  }
+}
+
+// This looks only ahead, since where a change is cut short, the velocity is the later one's.
+const tick = 1e-5
+
+fn speed_between(now: Vec3<F64>, next: Vec3<F64>, last: Vec3<F64>) -> Vec3<F64> {
+  (next * 4.0 - now * 3.0 - last) / (2.0 * tick)
+}
+
+test "a point's velocity is how fast it moves, however changes interrupt each other" (plan: Plan) {
+  weather = plan.weather()
+  for time in plan_times {
+    [now, next, last] = [time, time + tick, time + 2.0 * tick].map(moment => {
+      carried(weather.sea_at(moment).waves, place, moment)
+    }) else panic("it has 3 moments")
+
+    // A new wave grows as the time to the power of 1.5, which ticks can only roughly follow.
+    is_start = plan.steps.any(step => F64(step.start % 12) == time)
+    velocity = weather.at(time).follow(place).velocity
+    expect is_close(velocity, speed_between(now, next, last), if is_start { 0.1 } else { 1e-5 })
+    if is_start {
+      expect velocity == weather.sea_at(time).at(time).follow(place).velocity
+    }
+
+    expect is_close(weather.at(time).above(now.xz()).velocity, velocity, 1e-6)
+  }
+}
+
+test "every vertex moves at its velocity, in coarse meshes and faded edges too" {
+  // These seas share some waves, which turn, and have more than one batch of them.
+  [low, high] = [5.0, 8.0].map(speed => {
+    Sea.looping(
+      [Wind { speed }],
+      7,
+      Loop { size: 30.0, period: 30.0 },
+      Options { waves_per_wind: 20 },
+    )
+  }) else panic("it has 2 seas")
+
+  weather = Weather.new(low, [Change { sea: high, start: 0.0, duration: 2.0 }])
+  time = each(0.5, 1.7)
+  [now, next, last] = [time, time + tick, time + 2.0 * tick].map(moment => {
+    surface = weather.at(moment)
+    rings = surface.rings(Rings { center: place, spacing: 0.2, cells: 32, levels: 3 })
+    coarse = surface.mesh(Grid { corner: place, spacing: 1.0, columns: 6, rows: 3 })
+    rings.flat_map(mesh => mesh.vertices) + coarse.vertices
+  }) else panic("it has 3 moments")
+
+  for i, vertex in now {
+    speed = speed_between(vertex.position, next[i].position, last[i].position)
+    expect is_close(vertex.velocity, speed, 1e-6)
+  }
+}
+
+test "whitecaps have the weather's velocities" {
+  surface = rising().at(130.0)
+  found = surface.whitecaps(Grid { corner: place, spacing: 9.0, columns: 19, rows: 19 })
+  expect found.size > 0
+  for point in found {
+    expect is_close(point.velocity, surface.above(point.position.xz()).velocity, 1e-6)
+  }
 }
