@@ -69,3 +69,22 @@ pub fn facing_areas(mesh: Mesh) -> List<F64> {
     (b - a).cross(c - a).y / 2.0
   })
 }
+
+pub type Corner = (u64, u64, u64)
+
+pub fn exact(position: Vec3<F64>) -> Corner {
+  (position.x.bits(), position.y.bits(), position.z.bits())
+}
+
+// Counts the sides that no other triangle runs back along, between exactly the same two positions.
+pub fn open_sides(meshes: [Mesh]) -> Int {
+  var sides = Set<(Corner, Corner)>()
+  for mesh in meshes {
+    for triangle in mesh.triangles {
+      corners = triangle.map(index => exact(mesh.vertices[index].position))
+      for i in 0..3 { sides.add((corners[i], corners[(i + 1) % 3])) }
+    }
+  }
+
+  sides.count(((from, to)) => not sides.has((to, from)))
+}

@@ -1,23 +1,4 @@
-import ./model { Trial, carried, facing_areas, in_thirds, is_close, steep_wave }
-
-type Corner = (u64, u64, u64)
-
-fn exact(position: Vec3<F64>) -> Corner {
-  (position.x.bits(), position.y.bits(), position.z.bits())
-}
-
-// Counts the sides that no other triangle runs back along, between exactly the same two positions.
-fn open_sides(meshes: [Mesh]) -> Int {
-  var sides = Set<(Corner, Corner)>()
-  for mesh in meshes {
-    for triangle in mesh.triangles {
-      corners = triangle.map(index => exact(mesh.vertices[index].position))
-      for i in 0..3 { sides.add((corners[i], corners[(i + 1) % 3])) }
-    }
-  }
-
-  sides.count(((from, to)) => not sides.has((to, from)))
-}
+import ./model { Trial, carried, exact, facing_areas, in_thirds, is_close, open_sides, steep_wave }
 
 fn small_sea(trial: Trial) -> Sea {
   Sea.new(trial.conditions.winds(), trial.seed, Options { waves_per_wind: 9 })

@@ -1,4 +1,4 @@
-import ./model { Conditions, carried, is_close }
+import ./model { Conditions, carried, facing_areas, in_thirds, is_close, open_sides, steep_wave }
 
 const place = vec2(20.0, 5.0)
 
@@ -363,4 +363,115 @@ test "whitecaps have the weather's velocities" {
   for point in found {
     expect is_close(point.velocity, surface.above(point.position.xz()).velocity, 1e-6)
   }
+}
+
+test "the water never jumps, on a mesh or off it" (plan: Plan) {
+  weather = plan.weather()
+  grid = Grid { corner: place, spacing: 2.0, columns: 3, rows: 1 }
+  for time in plan_times {
+    [earlier, now, later] = [time - 1e-9, time, time + 1e-9].map(moment => {
+      surface = weather.at(moment)
+      surface.mesh(grid).vertices + [surface.above(place)]
+    }) else panic("it has 3 moments")
+
+    is_cut = plan.changes().any(change => change.start == time)
+      and plan.changes().any(change => change.start < time < change.start + change.duration)
+    for i, point in now {
+      for other in [earlier[i], later[i]] {
+        expect is_close(point.position, other.position, 1e-6)
+        expect is_close(point.normal, other.normal, 1e-6) and point.foam.is_near(other.foam, 1e-6)
+      }
+
+      expect is_close(point.velocity, later[i].velocity, 0.01)
+      if not is_cut { expect is_close(point.velocity, earlier[i].velocity, 0.01) }
+    }
+  }
+}
+
+test "no wave becomes a spike, and together they never fold" (plan: Plan) {
+  weather = plan.weather()
+  for time in plan_times {
+    waves = weather.sea_at(time).waves
+    expect waves.all(wave => 2.0 * wave.amplitude / wave.wavelength <= 1.0 / 7.0 + 1e-15)
+    expect waves.sum(wave => tau * wave.sway / wave.wavelength) <= 0.9 + 1e-12
+  }
+}
+
+test "boats float on whole rings as the steepest seas cut each other short" (
+  shapes: [(u8, u8, u8); 3],
+  moment: u8,
+) {
+  set_time_limit(120s)
+  [a, b, c] = shapes.map(((length, heading, phase)) => {
+    wave = steep_wave(4.0 + F64(length) / 24.0, F64(heading) / 40.0, F64(phase) / 256.0)
+    Sea.of_waves(in_thirds([wave]), Options {})
+  }) else panic("it has 3 seas")
+
+  changes = [
+    Change { sea: b, start: 0.0, duration: 200.0 },
+    Change { sea: c, start: 100.0, duration: 160.0 },
+  ]
+
+  surface = Weather.new(a, changes).at(F64(moment))
+  rings = Rings { center: place, spacing: 1.0, cells: 32, levels: 2 }
+  meshes = surface.rings(rings)
+  expect open_sides(meshes) == 4 * 32
+  for mesh in meshes {
+    expect facing_areas(mesh).all(area => area > 0.0)
+    for index in 0..mesh.triangles.size by 97 {
+      corners = mesh.triangles[index].map(corner => mesh.vertices[corner].position)
+      middle = (corners[0] + corners[1] + corners[2]) / 3.0
+      expect surface.height_on_rings(rings, middle.xz()) is some(height)
+        and height.is_near(middle.y, 1e-9)
+    }
+  }
+}
+
+fn expect_an_answer(weather: Weather, time: F64) {
+  point = weather.at(time).above(place)
+  expect point.position.y.abs() <= weather.sea_at(time).max_height()
+  expect point.slope().is_finite() and point.velocity.is_finite()
+}
+
+test "any changes have an answer at any time" (
+  steps: [(Wind, Finite, Period); 3],
+  time: Finite,
+  passed: Fraction,
+) {
+  changes = steps.map(((wind, start, duration)) => {
+    Change { sea: Sea.new([wind], 1, Options { waves_per_wind: 4 }), start, duration }
+  })
+
+  weather = Weather.new(calm(), changes)
+  expect_an_answer(weather, time)
+  for change in changes {
+    expect_an_answer(weather, change.start + passed * change.duration)
+  }
+}
+
+// Shares and amplitudes can round to nothing here, and a late change can be shorter than a float's
+// step.
+test "there's an answer a hair from either end of a change" {
+  (before, after) = each((calm(), breeze()), (breeze(), calm()))
+  duration = each(1e-3, 1e9)
+  start = each(0.0, -duration, 1.7e9, 1e300, -F64.max_value())
+  end = start + duration
+  weather = Weather.new(before, [Change { sea: after, start, duration }])
+  expect weather.sea_at(start) == before
+  for time in [start.nextafter(F64.infinity()), end.nextafter(start), end] {
+    expect_an_answer(weather, time)
+  }
+
+  for digits in 0..330 by 3 {
+    hair = duration * F64(0.1).powi(digits)
+    for time in [start + hair, end - hair] { expect_an_answer(weather, time) }
+  }
+}
+
+// Players share only seeds and changes, so a change to these numbers is a change to their water.
+test "a weather doesn't drift between machines or versions" {
+  var weather = rising_tiles()
+  weather.add(Change { ..to_gale(), start: 125.0 })
+  point = weather.at(140.0).above(place)
+  expect (point.position.y, point.velocity.y) == (1.0055353969332699, -0.16438771762899212)
 }
