@@ -40,3 +40,4 @@ These hold at every moment of a weather too.
 - Changes happen in order of their starts. One that starts while another is under way cuts that one short for good, and its old sea is the sea of that moment. At that instant, velocities are the later change's, and so are those of that sea.
 - At its very start, a change has brought in no waves. So of changes with the same start, only the one that was given or added last has any effect.
 - A change ends at `start + duration`, as floats add up, so one that starts at that sum doesn't cut it short.
+- During a change, an amplitude or a sway under 1e-100 m becomes 0, which keeps frames fast. The wave stays in the list.

@@ -53,9 +53,15 @@ fn WavePair.wave(self, shares: Shares) -> Wave {
   Wave {
     ..@before,
     phase: phase - phase.floor(),
-    amplitude: shares.average_by_squares(@before.amplitude, @amplitude_after),
-    sway: shares.average(@before.sway, @sway_after),
+    amplitude: unless_negligible(shares.average_by_squares(@before.amplitude, @amplitude_after)),
+    sway: unless_negligible(shares.average(@before.sway, @sway_after)),
   }
+}
+
+// A wave whose dying keeps being cut short would shrink into the subnormal floats and stay there,
+// and arithmetic on those makes a frame up to ten times slower.
+fn unless_negligible(meters: F64) -> F64 {
+  if meters < 1e-100 { 0.0 } else { meters }
 }
 
 // `wave` is this one as it is now, and `rate` is how much the new sea's share gains in a second.

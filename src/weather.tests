@@ -165,6 +165,25 @@ test "a change that starts as another ends doesn't cut it short" (tenths: u16, t
   expect weather.sea_at(end) == first.sea and weather.sea_at(end + 1.0).waves.size == 48
 }
 
+test "a wave that's cut short a thousand times never has a subnormal size" {
+  [first, a, b] = [1, 2, 3].map(seed => {
+    Sea.new([Wind { speed: 9.0 }], seed, Options { waves_per_wind: 2 })
+  }) else panic("it has 3 seas")
+
+  changes = List.filled_by(1100, i => {
+    Change { sea: if i % 2 == 0 { a } else { b }, start: F64(i), duration: 2.0 }
+  })
+
+  weather = Weather.new(first, changes)
+  for change in changes {
+    waves = weather.sea_at(change.start + 1.0).waves
+    expect waves.size == if change.start == 0.0 { 4 } else { 6 }
+    for size in waves.flat_map(wave => [wave.amplitude, wave.sway]) {
+      expect size == 0.0 or size * size >= F64.smallest_normal()
+    }
+  }
+}
+
 // A generated sea. There are few of them, so that two often share some waves or all.
 data Pick { conditions: Conditions, is_reseeded: Bool, form: Form }
 
