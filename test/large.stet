@@ -1,6 +1,6 @@
 // Tries sizes that are too slow for the ordinary tests, through the calls that a user has.
-import seas { Grid, Loop, Mesh, Options, Rings, Sea, Surface, Wind }
-import vectors { vec2 }
+import seas { Change, Grid, Loop, Mesh, Options, Rings, Sea, Surface, Weather, Wind }
+import vectors { Vec2, vec2 }
 
 data Broken { rule: Text }
 
@@ -36,6 +36,31 @@ fn floats_on(mesh: Mesh, surface: Surface, rings: Rings) -> Bool {
   })
 }
 
+// Each of these has its own waves. A change starts every 10 s.
+fn numbered_change(number: Int, duration: F64) -> Change {
+  sea = Sea.new([Wind { speed: F64(3 + number % 20) }], number)
+  Change { sea, start: 10.0 * F64(number), duration }
+}
+
+fn try_weathers(first: Sea, corner: Vec2<F64>) {
+  changes = List.filled_by(5000, number => numbered_change(number, 8.0))
+  var weather = Weather.new(first)
+  for change in reverse changes { weather.add(change) }
+
+  check(weather == Weather.new(first, changes), "changes can be added in any order")
+  for change in changes {
+    check(weather.sea_at(change.start + 9.0) == change.sea, "each of thousands of changes ends")
+  }
+
+  piling = List.filled_by(300, number => numbered_change(number, 60.0))
+  piled = Weather.new(first, piling)
+  check(piled.sea_at(2995.0).waves.size == first.waves.size + 300 * 48, "cut changes pile up waves")
+  surface = piled.at(2995.0)
+  mesh = surface.mesh(Grid { corner, spacing: 0.1, columns: 16, rows: 16 })
+  check(faces_up(mesh) and matches_heights(mesh, surface), "piled waves match their mesh")
+  check(piled.sea_at(3050.0) == piling[299].sea, "the pile goes when a change runs to its end")
+}
+
 fn main() {
   winds = [Wind { speed: 35.0, spread: 0.1 }, Wind { speed: 12.0, direction: 0.8 }]
   corner = vec2(-5e4, 3e4)
@@ -57,6 +82,8 @@ fn main() {
   crowded = Sea.looping(winds, 1, Loop { size: 4096.0, period: 600.0 }, options)
   mesh = crowded.at(time).mesh(Grid { corner, spacing: 0.1, columns: 16, rows: 16 })
   check(matches_heights(mesh, crowded.at(time + 600.0)), "thousands of waves loop together")
+
+  try_weathers(crowded, corner)
 
   // The ordinary tests pin a seed's sea too, but they don't run the code as it's built for a game.
   heights = mesh.vertices.map(vertex => vertex.position.y)
