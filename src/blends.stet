@@ -83,7 +83,11 @@ fn Wave.is_like(self, other: Wave) -> Bool {
 
 // Lists the waves of both seas, longest first, with those that they share just once.
 fn pair_waves(before: Sea, after: Sea) -> List<WavePair> {
-  var pairs = before.waves.map(wave => WavePair.of(wave, wave.flattened()))
+  // A weather keeps these, so they're given no more room than they could need.
+  var pairs = List<WavePair>()
+  pairs.reserve(before.waves.size + after.waves.size)
+  for wave in before.waves { pairs.push(WavePair.of(wave, wave.flattened())) }
+
   var is_paired = List.filled(before.waves.size, false)
   for wave in after.waves {
     if before.find_unpaired(wave, is_paired) is some(index) {
