@@ -54,6 +54,7 @@ pub type Sea {
   // Wherever the crests meet, neighboring points keep nearly a tenth of the distance between them.
   claim total_squeeze(@waves) <= 0.901
   claim every wave in @waves { wave.can_stand() }
+  claim every wave in @waves { wave.is_in_range() }
   claim every i in 0..@waves.size {
     every j in 0..i { @waves[j].wavelength >= @waves[i].wavelength }
   }

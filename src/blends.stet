@@ -30,25 +30,39 @@ fn Shares.average(self, before: F64, after: F64) -> F64 {
 }
 
 // Unrelated waves add up by their squares, so a plain average would leave the sea slack halfway.
+// It's never above the greater number, so rounding can't build up as changes cut each other short.
 fn Shares.average_by_squares(self, before: F64, after: F64) -> F64 {
-  @average(before * before, after * after).sqrt()
+  min(@average(before * before, after * after).sqrt(), max(before, after))
 }
 
 // One wave as it is in the old sea, and what becomes of it in the new one.
-data WavePair {
+type WavePair {
   before: Wave,
   amplitude_after: F64,
   sway_after: F64,
   turn: F64,  // How many cycles its phase gains.
 }
+  claim @before.is_sound() and Wave { ..@before, amplitude: @amplitude_after }.is_sound()
+
+spec fn Wave.is_sound(self) -> Bool { @is_in_range() and @can_stand() }
 
 fn WavePair.of(before: Wave, after: Wave) -> WavePair {
+  proved require before.is_sound() and after.is_sound() and before.wavelength == after.wavelength
+
   upward = (after.phase - before.phase).floor_mod(1.0)
   turn = if upward <= 0.5 { upward } else { upward - 1.0 }
   WavePair { before, amplitude_after: after.amplitude, sway_after: after.sway, turn }
 }
 
 fn WavePair.wave(self, shares: Shares) -> Wave {
+  claim result.is_sound()
+  claim identical(result, Wave {
+    ..@before,
+    phase: result.phase,
+    amplitude: result.amplitude,
+    sway: result.sway,
+  })
+
   phase = @before.phase + @turn * shares.after
   Wave {
     ..@before,
@@ -61,7 +75,7 @@ fn WavePair.wave(self, shares: Shares) -> Wave {
 // A wave whose dying keeps being cut short would shrink into the subnormal floats and stay there,
 // and arithmetic on those makes a frame up to ten times slower.
 fn unless_negligible(meters: F64) -> F64 {
-  if meters < 1e-100 { 0.0 } else { meters }
+  if meters >= 1e-100 { meters } else { 0.0 }
 }
 
 // `wave` is this one as it is now, and `rate` is how much the new sea's share gains in a second.
@@ -83,6 +97,8 @@ fn Wave.is_like(self, other: Wave) -> Bool {
 
 // Lists the waves of both seas, longest first, with those that they share just once.
 fn pair_waves(before: Sea, after: Sea) -> List<WavePair> {
+  claim are_longest_first(result)
+
   // A weather keeps these, so they're given no more room than they could need.
   var pairs = List<WavePair>()
   pairs.reserve(before.waves.size + after.waves.size)
@@ -101,8 +117,16 @@ fn pair_waves(before: Sea, after: Sea) -> List<WavePair> {
   pairs.sorted_by(pair => -pair.before.wavelength)
 }
 
+spec fn are_longest_first(pairs: [WavePair]) -> Bool {
+  every i in 0..pairs.size {
+    every j in 0..i { pairs[j].before.wavelength >= pairs[i].before.wavelength }
+  }
+}
+
 // The index of the first wave that's like this one, and has no partner yet.
 fn Sea.find_unpaired(self, wave: Wave, is_paired: [Bool]) -> Size? {
+  claim if result is some(index) { index < @waves.size and @waves[index].is_like(wave) }
+
   first = @waves.partition_point(other => other.wavelength > wave.wavelength)
   end = @waves.partition_point(other => other.wavelength >= wave.wavelength)
   for index in first..end {
@@ -114,6 +138,7 @@ fn Sea.find_unpaired(self, wave: Wave, is_paired: [Bool]) -> Size? {
 
 // Two seas with their waves paired up, so that any sea between them takes one pass to make.
 type Blend { pairs: List<WavePair>, foam_before: FoamRule, foam_after: FoamRule }
+  claim are_longest_first(@pairs)
 
 fn Blend.new(before: Sea, after: Sea) -> Blend {
   Blend {

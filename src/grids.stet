@@ -21,7 +21,8 @@ fn Fade.strength(self, line: Int, line_count: Size) -> F64 {
 }
 
 // Follows the point that rests at each x on each z, row by row. A point's result depends only on
-// its own x, z and waves, to the last bit, which is what lets two meshes share an edge.
+// its own x, z and waves, to the last bit, which is what lets two meshes share an edge. The
+// trains have to be the surface's first ones.
 simd fn Surface.follow_grid(
   self,
   trains: [Train],
@@ -29,6 +30,8 @@ simd fn Surface.follow_grid(
   zs: [F64],
   fade: Fade,
 ) -> List<Point> {
+  proved require trains.size <= @trains.size
+
   claim result.size == xs.size * zs.size
   claim are_placed(result, trains, xs, zs, fade)
   claim every point in result { point.has_valid_foam() }

@@ -75,6 +75,8 @@ pub fn Surface.whitecaps(self, grid: Grid) -> List<Point> {
 }
 
 fn Surface.grid_points(self, trains: [Train], grid: Grid) -> List<Point> {
+  proved require trains.size <= @trains.size
+
   claim grid.is_moved_by(trains, result)
 
   xs = List.filled_by(grid.columns + 1, column => grid.corner.x + F64(column) * grid.spacing)

@@ -13,6 +13,7 @@ pub type Surface {
 }
   // A ring relies on this to fade out its shortest waves.
   claim is_longest_first(@trains)
+  claim @growths.size == 0 or @growths.size == @trains.size
 
 spec fn is_longest_first(trains: [Train]) -> Bool {
   every i in 0..trains.size {
