@@ -25,6 +25,7 @@ part proofs/grids
 part proofs/rings
 part proofs/seams
 part proofs/floating
+part proofs/weather
 
 import math { tau }
 import random

@@ -6,6 +6,9 @@ pub data Change { sea: Sea, start: Finite, duration: Period }
 
 // A first sea and the changes that follow it. One Weather serves for all times, in any order.
 pub type Weather { first: Sea, stages: List<Stage> }
+  claim every i in 0..@stages.size {
+    every j in 0..i { @stages[j].change.start < @stages[i].change.start }
+  }
 
 // A change, with its blend from whatever the sea is at its start. That's kept so that a frame never
 // has to go through the changes before it.
@@ -22,13 +25,27 @@ pub fn Weather.new(take first: Sea, changes: [Change] = []) -> Weather {
 
 // Adds a change, as if it had been given last. The water before its start stays the same.
 pub fn Weather.add(edit self, take change: Change) {
+  claim @agrees_before(old self, (old change).start)
+
+  // No change is lost, apart from one with the same start.
+  claim any stage in @stages { identical(stage.change, old change) }
+  claim every earlier in old @stages {
+    earlier.change.start == (old change).start
+      or any stage in @stages { identical(stage.change, earlier.change) }
+  }
+
   index = @count_before(change.start)
-  if @has_start_at(index, change.start) { _ = @stages.remove(index) }
   blend = Blend.new(@sea_at(change.start), change.sea)
+  if @has_start_at(index, change.start) { _ = @stages.remove(index) }
   @stages.insert(index, Stage { change, blend })
+
+  spec inserted = @stages
 
   // The next change has a new old sea, and so does each one after it that cuts another short.
   for later in index + 1..@stages.size {
+    invariant @stages.size == inserted.size
+      and every i, stage in @stages { identical(stage.change, inserted[i].change) }
+
     start = @stages[later].change.start
     if later > index + 1 and @stages[later - 1].change.is_over(start) { break }
     @stages[later].blend = Blend.new(@stages[later - 1].sea_at(start), @stages[later].change.sea)
@@ -37,6 +54,11 @@ pub fn Weather.add(edit self, take change: Change) {
 
 // The water at any time. Its velocities include the waves' growing, dying and turning.
 pub fn Weather.at(self, time: Finite) -> Surface {
+  claim if @is_before_changes(time) { identical(result, @first.at(time)) }
+  claim every index, stage in @stages {
+    if @is_settled(index, time) { identical(result, stage.change.sea.at(time)) }
+  }
+
   count = @count_before(time)
   if count == 0 { return @first.at(time) }
 
@@ -48,12 +70,39 @@ pub fn Weather.at(self, time: Finite) -> Surface {
 // An ordinary sea with the waves as they are at this time, for a shader, a forecast or culling. Its
 // surface at that time is the weather's, apart from velocities.
 pub fn Weather.sea_at(self, time: Finite) -> Sea {
+  claim if @is_before_changes(time) { identical(result, @first) }
+  claim every index, stage in @stages {
+    if @is_settled(index, time) { identical(result, stage.change.sea) }
+  }
+
   count = @count_before(time)
   if count == 0 { @first } else { @stages[count - 1].sea_at(time) }
 }
 
+spec fn Weather.is_before_changes(self, time: F64) -> Bool {
+  every stage in @stages { time <= stage.change.start }
+}
+
+// Whether the time is from this change's end to the next start.
+spec fn Weather.is_settled(self, index: Int, time: F64) -> Bool {
+  stage = @stages.get(index) else return false
+  Change { start, duration, .. } = stage.change
+  start < time
+    and start + duration <= time
+    and every later in @stages[index + 1..] { time <= later.change.start }
+}
+
+// Whether the two have the same first sea, and the same stages that start before this time.
+spec fn Weather.agrees_before(self, other: Weather, time: Finite) -> Bool {
+  identical(@first, other.first)
+    and identical(@stages[..@count_before(time)], other.stages[..other.count_before(time)])
+}
+
 // How many changes start before this time. One that starts just then has done nothing yet.
 fn Weather.count_before(self, time: Finite) -> Size {
+  claim result <= @stages.size
+  claim every index, stage in @stages { (index < result) == (stage.change.start < time) }
+
   @stages.partition_point(stage => stage.change.start < time)
 }
 
