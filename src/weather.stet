@@ -9,6 +9,7 @@ pub type Weather { first: Sea, stages: List<Stage> }
   claim every i in 0..@stages.size {
     every j in 0..i { @stages[j].change.start < @stages[i].change.start }
   }
+  claim every i in 0..@stages.size { is_fresh(@first, @stages, i) }
 
 // A change, with its blend from whatever the sea is at its start. That's kept so that a frame never
 // has to go through the changes before it.
@@ -46,6 +47,12 @@ pub fn Weather.add(edit self, take change: Change) {
     invariant @stages.size == inserted.size
       and every i, stage in @stages { identical(stage.change, inserted[i].change) }
 
+    invariant every i in 0..@stages.size { i == later or is_fresh(@first, @stages, i) }
+    invariant if index + 1 < later < @stages.size
+        and @stages[later - 1].change.is_over(@stages[later].change.start) {
+      is_fresh(@first, @stages, later)
+    }
+
     start = @stages[later].change.start
     if later > index + 1 and @stages[later - 1].change.is_over(start) { break }
     @stages[later].blend = Blend.new(@stages[later - 1].sea_at(start), @stages[later].change.sea)
@@ -77,6 +84,15 @@ pub fn Weather.sea_at(self, time: Finite) -> Sea {
 
   count = @count_before(time)
   if count == 0 { @first } else { @stages[count - 1].sea_at(time) }
+}
+
+// Whether this change's blend is from the sea of the moment that it starts.
+spec fn is_fresh(first: Sea, stages: [Stage], index: Int) -> Bool {
+  require 0 <= index < stages.size
+
+  Stage { change, blend } = stages[index]
+  before = if index == 0 { first } else { stages[index - 1].sea_at(change.start) }
+  identical(blend, Blend.new(before, change.sea))
 }
 
 spec fn Weather.is_before_changes(self, time: F64) -> Bool {
