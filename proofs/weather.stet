@@ -8,6 +8,4 @@ pub proof fn the_past_stays(weather: Weather, other: Weather, start: Finite, tim
 
   count = weather.count_before(time)
   prove count == other.count_before(time)
-  prove count == 0 or identical(weather.stages[count - 1], other.stages[count - 1])
-  prove weather.has_start_at(count, time) == other.has_start_at(count, time)
 }

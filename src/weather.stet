@@ -9,6 +9,7 @@ pub type Weather { first: Sea, stages: List<Stage> }
   claim every i in 0..@stages.size {
     every j in 0..i { @stages[j].change.start < @stages[i].change.start }
   }
+  // Each change starts from the sea of that moment, however many were added before or after it.
   claim every i in 0..@stages.size { is_fresh(@first, @stages, i) }
 
 // A change, with its blend from whatever the sea is at its start. That's kept so that a frame never
@@ -40,13 +41,8 @@ pub fn Weather.add(edit self, take change: Change) {
   if @has_start_at(index, change.start) { _ = @stages.remove(index) }
   @stages.insert(index, Stage { change, blend })
 
-  spec inserted = @stages
-
   // The next change has a new old sea, and so does each one after it that cuts another short.
   for later in index + 1..@stages.size {
-    invariant @stages.size == inserted.size
-      and every i, stage in @stages { identical(stage.change, inserted[i].change) }
-
     invariant every i in 0..@stages.size { i == later or is_fresh(@first, @stages, i) }
     invariant if index + 1 < later < @stages.size
         and @stages[later - 1].change.is_over(@stages[later].change.start) {
