@@ -184,6 +184,21 @@ test "a wave that's cut short a thousand times never has a subnormal size" {
   }
 }
 
+// README.md gives this as a limit.
+test "similar seas of one seed are 41% higher near the origin halfway, and those of two aren't" {
+  first = Sea.new([Wind { speed: 10.0 }], 7)
+  (seed, expected, tolerance) = each((7, 1.41, 0.02), (8, 1.0, 0.15))
+  sea = Sea.new([Wind { speed: 10.001 }], seed)
+  halfway = Weather.new(first, [Change { sea, start: 0.0, duration: 2.0 }]).sea_at(1.0)
+  places = List.filled_by(400, i => vec2(F64(i % 20), F64(i / 20)) * 17.3)
+  [before, during] = [first, halfway].map(water => {
+    surface = water.at(1.0)
+    places.sum(rest => surface.follow(rest).position.y.powi(2)).sqrt()
+  }) else panic("it has 2 seas")
+
+  expect (during / before).is_near(expected, tolerance)
+}
+
 // A generated sea. There are few of them, so that two often share some waves or all.
 data Pick { conditions: Conditions, is_reseeded: Bool, form: Form }
 
