@@ -1,4 +1,4 @@
-// A moving water surface for games, summed from wind-driven waves.
+// A moving water surface for games, summed from wind-driven waves and swells.
 //
 // Lengths are in meters, times in seconds and angles in radians. The y axis points up, and still
 // water is at y = 0. A Vec2 lies flat on the water, so it holds x and z, as `position.xz()` does.
@@ -7,6 +7,7 @@ pub module
 
 part src/waves
 part src/winds
+part src/swells
 part src/steepness
 part src/motion
 part src/surface
@@ -60,11 +61,17 @@ pub type Sea {
     every j in 0..i { @waves[j].wavelength >= @waves[i].wavelength }
   }
 
-// Makes the sea that these winds raise together. The seed picks one of the many that they could.
-pub fn Sea.new(winds: [Wind], seed: Int, options: Options = Options {}) -> Sea {
+// Makes the sea that these winds raise together, with a wave for each swell. The seed picks one of
+// the many seas that the winds could raise.
+pub fn Sea.new(
+  winds: [Wind],
+  seed: Int,
+  options: Options = Options {},
+  swells: [Swell] = [],
+) -> Sea {
   claim never panics except [check_ranges]
 
-  Sea.of_waves(choose_waves(winds, seed, options), options)
+  Sea.of_waves(choose_waves(winds, seed, options) + swell_waves(swells), options)
 }
 
 // Each wind draws its own random numbers, so changing one doesn't reshuffle the others' waves.

@@ -75,7 +75,7 @@ fn check_ranges(waves: [Wave]) {
   claim are_in_range(waves)
 
   if waves.size > max_wave_count or not waves.all(wave => wave.is_in_range()) {
-    panic("the ranges of the winds and options keep the waves in theirs")
+    panic("the ranges of the winds, swells and options keep the waves in theirs")
   }
 }
 
