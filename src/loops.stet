@@ -6,7 +6,7 @@ pub type Period = F64 where 1e-3 <= it <= 1e9
 // A looping sea repeats every `size` meters along both x and z, and every `period` seconds.
 pub data Loop { size: Length, period: Period }
 
-// The winds raised waves, but all of them were too long or too slow for the loop.
+// The winds or swells gave waves, but all of them were too long or too slow for the loop.
 pub data LoopTooSmall {}
 
 pub LoopTooSmall is Shown {
@@ -17,43 +17,65 @@ pub LoopTooSmall is Shown {
 
 // Like Sea.new, but each wave's cycles are rounded to whole ones, first along x and z and then in
 // time. A wave with none in space, or none in time, is left out, so a small loop has a lower sea.
-pub fn Sea.looping(winds: [Wind], seed: Int, repeat: Loop, options: Options = Options {}) -> Sea
-    fails LoopTooSmall {
+// All that goes for swells too.
+pub fn Sea.looping(
+  winds: [Wind],
+  seed: Int,
+  repeat: Loop,
+  options: Options = Options {},
+  swells: [Swell] = [],
+) -> Sea fails LoopTooSmall {
   claim if succeeds {
     every wave in result.waves { repeat.is_repeated_by(wave) }
   }
 
   // No wave that fits is lost, and the loop is refused only if there were waves and none fits.
-  spec raised = choose_waves(winds, seed, options)
+  spec raised = choose_waves(winds, seed, options) + swell_waves(swells)
   claim if succeeds { repeat.keeps_all_that_fit(raised, result.waves) }
   claim fails == (raised.size > 0 and every wave in raised { not repeat.has_room_for(wave) })
   claim never panics except [check_ranges]
 
   chosen = choose_waves(winds, seed, options)
-  fitted = repeat.fit_all(chosen)
-  if fitted.is_empty() and not chosen.is_empty() { fail LoopTooSmall {} }
+  rolling = swell_waves(swells)
+  fitted = repeat.fit_all(chosen, rolling)
+  if fitted.is_empty() and chosen.size + rolling.size > 0 { fail LoopTooSmall {} }
   Sea.of_waves(fitted, options)
 }
 
-// Waves that end up alike would stay in step forever, and might cancel out. So they become one wave
-// that has the energy of them all. A wave that's then too steep is lowered, since it wouldn't
-// repeat at another length.
-fn Loop.fit_all(self, waves: [Wave]) -> List<Wave> {
+// A wave that's too steep once it's fitted and merged is lowered, since it wouldn't repeat at
+// another length.
+fn Loop.fit_all(self, waves: [Wave], swells: [Wave] = []) -> List<Wave> {
   claim every wave in result { @is_repeated_by(wave) }
   claim every wave in result { not wave.is_spike() }
-  claim @keeps_all_that_fit(waves, result)
-  claim (result.size == 0) == every wave in waves { not @has_room_for(wave) }
+  claim @keeps_all_that_fit(waves + swells, result)
+  claim (result.size == 0) == every wave in waves + swells { not @has_room_for(wave) }
+  claim never panics except [check_ranges]
+
+  // The swells go in first, so that the seed can't move their crests, but they're listed last.
+  var by_cycles = Map<Cycles, Wave>()
+  @fit_into(edit by_cycles, swells)
+  swell_count = by_cycles.size
+  @fit_into(edit by_cycles, waves)
+  fitted = by_cycles.values().map(wave => wave.lowered_to_stand())
+  fitted[swell_count..] + fitted[..swell_count]
+}
+
+// Waves that end up alike would stay in step forever, and might cancel out. So they become one wave
+// that has the energy of them all, and the phase of the first.
+fn Loop.fit_into(self, edit by_cycles: Map<Cycles, Wave>, waves: [Wave]) {
+  proved require every cycles, fitted in by_cycles { @completes(fitted, cycles) }
+
   claim never panics except [check_ranges]
 
   check_ranges(waves)
-  var by_cycles = Map<Cycles, Wave>()
   for done, wave in waves {
     invariant every cycles, fitted in by_cycles { @completes(fitted, cycles) }
     invariant every earlier in waves[..done] {
       if @has_room_for(earlier) { by_cycles.has(@nearest_cycles(earlier)) }
     }
 
-    invariant by_cycles.size == 0 or any earlier in waves[..done] { @has_room_for(earlier) }
+    invariant by_cycles.size == (old by_cycles).size
+      or any earlier in waves[..done] { @has_room_for(earlier) }
 
     cycles = @cycles_across(wave)
     fitted = @fit(wave, cycles) else continue
@@ -63,8 +85,6 @@ fn Loop.fit_all(self, waves: [Wave]) -> List<Wave> {
       by_cycles[cycles] = fitted
     }
   }
-
-  by_cycles.values().map(wave => wave.lowered_to_stand())
 }
 
 // How many cycles a wave completes across the tile, along x and z.

@@ -2,8 +2,14 @@ import ./model { Trial, is_close, steep_wave }
 
 fn is_whole(cycles: F64) -> Bool { cycles.is_near(cycles.round(), 1e-14 * (1.0 + cycles.abs())) }
 
-test "every wave completes whole cycles in any loop" (winds: List<Wind>, seed: Int, repeat: Loop) {
-  sea = Sea.looping(winds, seed, repeat, Options { waves_per_wind: 12 }) catch _ { return }
+test "every wave completes whole cycles in any loop" (
+  winds: List<Wind>,
+  swells: List<Swell>,
+  seed: Int,
+  repeat: Loop,
+) {
+  given = swells[..each(0, swells.size)]
+  sea = Sea.looping(winds, seed, repeat, Options { waves_per_wind: 12 }, given) catch _ { return }
   for wave in sea.waves {
     across = wave.direction * (repeat.size / wave.wavelength)
     expect is_whole(across.x) and is_whole(across.y) and across.length() > 0.99
@@ -104,4 +110,68 @@ test "a loop starts from the lengthened waves" {
   [wave] = steepest_in(Loop { size: 16.0, period: 8.0 }).waves else panic("it has 1 wave")
   expect wave.wavelength.is_near(11.313708, 5e-7) and wave.amplitude.is_near(0.751562, 5e-7)
   expect steepest_in(Loop { size: 4.0, period: 8.0 }) fails LoopTooSmall {}
+}
+
+const roller = Swell { height: 2.0, period: 10.0, phase: 0.25 }
+
+test "a swell that already repeats is the same in a loop" {
+  [free] = Sea.new([], 1, swells: [roller]).waves else panic("it has 1 wave")
+  repeat = Loop { size: 2.0 * free.wavelength, period: 30.0 }
+  expect Sea.looping([], 1, repeat, swells: [roller]).waves == [free]
+}
+
+test "any other swell is fitted like a wind's wave" {
+  sea = Sea.looping([], 1, Loop { size: 200.0, period: 60.0 }, swells: [roller])
+  [wave] = sea.waves else panic("it has 1 wave")
+  expect wave.wavelength == 200.0 and wave.period == 12.0
+  expect wave.amplitude == 1.0 and wave.phase == 0.25
+}
+
+test "a swell that doesn't fit is left out, and the loop is refused if nothing else does" {
+  repeat = each(Loop { size: 70.0, period: 60.0 }, Loop { size: 156.0, period: 4.0 })
+  winds = [Wind { speed: 5.0 }]
+  expect Sea.looping(winds, 1, repeat, swells: [roller]).waves
+    == Sea.looping(winds, 1, repeat).waves
+  expect Sea.looping([], 1, repeat, swells: [roller]) fails LoopTooSmall {}
+  expect Sea.looping([], 1, repeat, swells: [Swell { ..roller, height: 0.0 }]).waves.is_empty()
+}
+
+test "a loop isn't refused if only a swell fits" {
+  (winds, options) = ([Wind { speed: 30.0 }], Options { shortest_wavelength: 500.0 })
+  repeat = Loop { size: 156.0, period: 30.0 }
+  expect Sea.looping(winds, 1, repeat, options) fails LoopTooSmall {}
+  expect Sea.looping(winds, 1, repeat, options, [roller]).waves.size == 1
+}
+
+test "a swell keeps its crests whatever the seed, when a wind's waves merge with it" (seed: Int) {
+  (winds, repeat) = ([Wind { speed: 12.0, spread: 0.0 }], Loop { size: 200.0, period: 30.0 })
+  alone = Sea.looping(winds, seed, repeat).waves
+  waves = Sea.looping(winds, seed, repeat, swells: [roller]).waves
+  expect waves.size == alone.size
+    and waves[0].amplitude.is_near(alone[0].amplitude.hypot(1.0), 1e-12)
+  expect waves[0].direction == vec2(1.0, 0.0) and waves[0].wavelength == 200.0
+  expect waves[0].period == 10.0 and waves[0].phase == 0.25
+}
+
+test "swells that end up alike are merged, with the phase of the first" {
+  swells = [Swell { ..roller, height: 6.0 }, Swell { height: 8.0, period: 11.0, phase: 0.75 }]
+  sea = Sea.looping([], 1, Loop { size: 200.0, period: 30.0 }, swells: swells)
+  expect sea.waves.map(wave => (wave.amplitude, wave.phase)) == [(5.0, 0.25)]
+}
+
+test "a loop lists swells after the winds' waves of their length, as they were given" {
+  // The first wind's longest wave merges with the second swell, and so is listed as that swell.
+  winds = [0.0, tau / 2.0].map(direction => Wind { speed: 12.0, direction, spread: 0.0 })
+  swells = [tau / 4.0, 0.0, -tau / 4.0].map(direction => Swell { ..roller, direction })
+  waves = Sea.looping(winds, 1, Loop { size: 200.0, period: 30.0 }, swells: swells).waves
+  expect waves.filter(wave => wave.wavelength == 200.0).map(wave => wave.direction)
+    == [vec2(-1.0, 0.0), vec2(0.0, 1.0), vec2(1.0, 0.0), vec2(0.0, -1.0)]
+}
+
+test "a loop starts from a lowered swell, and lowers it again if it's shortened" {
+  // On the open sea, this one is 39 m long and 5.576107 m high.
+  swells = [Swell { height: 100.0, period: 5.0 }]
+  (size, height) = each((50.0, 5.576107), (28.0, 4.0))
+  sea = Sea.looping([], 1, Loop { size, period: 30.0 }, swells: swells)
+  expect (2.0 * sea.max_height()).is_near(height, 5e-7)
 }
