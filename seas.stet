@@ -52,6 +52,7 @@ pub type Sea {
   // These are in order, longest first. A shader can draw the same water from them.
   pub readonly waves: List<Wave>,
   foam_rule: FoamRule,
+  has_swell: Bool,  // Whether any swell went into it, which decides how a change pairs its waves.
 } where cannot_fold(waves)
   // Wherever the crests meet, neighboring points keep nearly a tenth of the distance between them.
   claim total_squeeze(@waves) <= 0.901
@@ -71,7 +72,8 @@ pub fn Sea.new(
 ) -> Sea {
   claim never panics except [check_ranges]
 
-  Sea.of_waves(choose_waves(winds, seed, options) + swell_waves(swells), options)
+  rolling = swell_waves(swells)
+  Sea.of_waves(choose_waves(winds, seed, options) + rolling, options, has_swell: rolling.size > 0)
 }
 
 // Each wind draws its own random numbers, so changing one doesn't reshuffle the others' waves.
@@ -87,7 +89,7 @@ fn choose_waves(winds: [Wind], seed: Int, options: Options) -> List<Wave> {
   waves
 }
 
-fn Sea.of_waves(waves: [Wave], options: Options) -> Sea {
+fn Sea.of_waves(waves: [Wave], options: Options, has_swell: Bool = false) -> Sea {
   proved require every wave in waves { not wave.is_spike() }
 
   claim every wave in waves {
@@ -104,6 +106,7 @@ fn Sea.of_waves(waves: [Wave], options: Options) -> Sea {
   Sea {
     waves: with_safe_sway(waves.sorted_by(wave => -wave.wavelength), options.steepness),
     foam_rule: FoamRule.new(options.foam_threshold, significant_height_of(waves)),
+    has_swell,
   }
 }
 

@@ -95,6 +95,22 @@ fn Wave.is_like(self, other: Wave) -> Bool {
   @direction == other.direction and @wavelength == other.wavelength and @period == other.period
 }
 
+// What two waves that are alike must also share, to pair up in one round.
+type Likeness = phase_and_amplitude | phase | nothing_more
+
+fn Likeness.holds(self, wave: Wave, other: Wave) -> Bool {
+  match self {
+    :phase_and_amplitude => wave.is_in_step(other) and wave.amplitude == other.amplitude
+    :phase => wave.is_in_step(other)
+    :nothing_more => true
+  }
+}
+
+// A swell's phase may be 1, which a change turns into 0.
+fn Wave.is_in_step(self, other: Wave) -> Bool {
+  @phase.floor_mod(1.0) == other.phase.floor_mod(1.0)
+}
+
 // Lists the waves of both seas, longest first, with those that they share just once.
 fn pair_waves(before: Sea, after: Sea) -> List<WavePair> {
   claim are_longest_first(result)
@@ -104,15 +120,29 @@ fn pair_waves(before: Sea, after: Sea) -> List<WavePair> {
   pairs.reserve(before.waves.size + after.waves.size)
   for wave in before.waves { pairs.push(WavePair.of(wave, wave.flattened())) }
 
-  var is_paired = List.filled(before.waves.size, false)
-  for wave in after.waves {
-    if before.find_unpaired(wave, is_paired) is some(index) {
-      is_paired[index] = true
-      pairs[index] = WavePair.of(before.waves[index], wave)
-    } else {
-      pairs.push(WavePair.of(wave.flattened(), wave))
-    }
+  // A swell that's in both seas has to find itself, before another of its period and heading does.
+  rounds: [Likeness] = if before.has_swell and after.has_swell {
+    Likeness.all
+  } else {
+    [:nothing_more]
   }
+
+  var is_paired = List.filled(before.waves.size, false), unpaired = copy after.waves
+  for likeness in rounds {
+    var left = List<Wave>()
+    for wave in unpaired {
+      if before.find_unpaired(wave, likeness, is_paired) is some(index) {
+        is_paired[index] = true
+        pairs[index] = WavePair.of(before.waves[index], wave)
+      } else {
+        left.push(wave)
+      }
+    }
+
+    unpaired = left
+  }
+
+  for wave in unpaired { pairs.push(WavePair.of(wave.flattened(), wave)) }
 
   pairs.sorted_by(pair => -pair.before.wavelength)
 }
@@ -124,20 +154,21 @@ spec fn are_longest_first(pairs: [WavePair]) -> Bool {
 }
 
 // The index of the first wave that's like this one, and has no partner yet.
-fn Sea.find_unpaired(self, wave: Wave, is_paired: [Bool]) -> Size? {
+fn Sea.find_unpaired(self, wave: Wave, likeness: Likeness, is_paired: [Bool]) -> Size? {
   claim if result is some(index) { index < @waves.size and @waves[index].is_like(wave) }
 
   first = @waves.partition_point(other => other.wavelength > wave.wavelength)
   end = @waves.partition_point(other => other.wavelength >= wave.wavelength)
   for index in first..end {
-    if not is_paired[index] and @waves[index].is_like(wave) { return index }
+    other = @waves[index]
+    if not is_paired[index] and other.is_like(wave) and likeness.holds(other, wave) { return index }
   }
 
   none
 }
 
 // Two seas with their waves paired up, so that any sea between them takes one pass to make.
-type Blend { pairs: List<WavePair>, foam_before: FoamRule, foam_after: FoamRule }
+type Blend { pairs: List<WavePair>, foam_before: FoamRule, foam_after: FoamRule, has_swell: Bool }
   claim are_longest_first(@pairs)
 
 fn Blend.new(before: Sea, after: Sea) -> Blend {
@@ -145,6 +176,7 @@ fn Blend.new(before: Sea, after: Sea) -> Blend {
     pairs: pair_waves(before, after),
     foam_before: before.foam_rule,
     foam_after: after.foam_rule,
+    has_swell: before.has_swell or after.has_swell,
   }
 }
 
@@ -157,6 +189,7 @@ fn Blend.sea(self, shares: Shares) -> Sea {
       shares.average(@foam_before.threshold, @foam_after.threshold),
       shares.average_by_squares(@foam_before.sea_height(), @foam_after.sea_height()),
     ),
+    has_swell: @has_swell,
   }
 }
 

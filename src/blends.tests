@@ -73,6 +73,12 @@ test "waves that are alike within a sea stay apart, and pair in listed order" {
   expect between(before, after, 0.5).waves.map(wave => wave.sway) == [2.0, 4.0, 0.5]
 }
 
+test "with no swell, they pair in listed order even if a later one is just the same" {
+  (first, second) = (low_wave(400.0, 1.0, 0.25), low_wave(400.0, 1.0, 0.5))
+  waves = between(sea_of([first, second]), sea_of([second]), 0.5).waves
+  expect waves.map(wave => (wave.phase, wave.sway)) == [(0.375, 1.0), (0.5, 0.5)]
+}
+
 test "a sea that changes to itself keeps every bit" (seed: Int, passed: Fraction) {
   sea = Sea.new([Wind { speed: 10.0 }], seed)
   expect between(sea, sea, passed) == sea

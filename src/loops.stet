@@ -39,7 +39,7 @@ pub fn Sea.looping(
   rolling = swell_waves(swells)
   fitted = repeat.fit_all(chosen, rolling)
   if fitted.is_empty() and chosen.size + rolling.size > 0 { fail LoopTooSmall {} }
-  Sea.of_waves(fitted, options)
+  Sea.of_waves(fitted, options, has_swell: rolling.size > 0)
 }
 
 // A wave that's too steep once it's fitted and merged is lowered, since it wouldn't repeat at

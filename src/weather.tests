@@ -81,6 +81,69 @@ test "a sea that changes to itself is as it would be with no change" {
   expect height_at(weather, 130.0).is_near(-0.797782, 5e-7)
 }
 
+const roller = Swell { height: 2.0, period: 10.0 }
+
+test "a swell that's in both seas rolls on through a change" {
+  first = Sea.new([Wind { speed: 5.0 }], 1, swells: [roller])
+  gale = Sea.new([Wind { speed: 15.0, direction: 1.2 }], 2, swells: [roller])
+  weather = Weather.new(first, [Change { ..to_gale(), sea: gale }])
+  sea = weather.sea_at(130.0)
+  [wave] = sea.waves.filter(wave => wave.period == 10.0) else panic("it has one such wave")
+  expect sea.waves.size == 97 and wave.amplitude == 1.0 and wave.sway.is_near(0.711648, 5e-7)
+  expect sea.significant_height().is_near(4.424889, 5e-7)
+  expect height_at(weather, 130.0).is_near(1.588138, 5e-7)
+  expect has_velocity(weather.at(130.0), vec3(0.4745, 0.5827, 0.1327))
+}
+
+// These all have the roller's period and heading, and are lower than it.
+fn lookalikes(shapes: [(u8, u8)]) -> List<Swell> {
+  shapes.first_items(3).map(((height, phase)) => {
+    Swell { ..roller, height: F64(height % 4) / 2.0, phase: F64(phase % 5) / 4.0 }
+  })
+}
+
+test "a swell rolls on beside others like it, however changes cut each other short" (
+  others: [(List<(u8, u8)>, u8); 4],
+) {
+  swell = Swell { ..roller, phase: each(0.25, 1.0) }
+  seas = others.map(((shapes, position)) => {
+    var swells = lookalikes(shapes)
+    swells.insert(Int(position) % (swells.size + 1), swell)
+    Sea.new([], 1, swells: swells)
+  })
+
+  changes = [1, 2, 3].map(i => Change { sea: seas[i], start: F64(i), duration: 2.0 })
+  weather = Weather.new(seas[0], changes)
+  for time in [1.5, 2.5, 3.5, 4.5] {
+    expect weather.sea_at(time).waves.any(wave => {
+      wave.amplitude == 1.0 and wave.phase == swell.phase.floor_mod(1.0)
+    })
+  }
+}
+
+test "a swell that's still growing when its change is cut short keeps its crests" {
+  both = Sea.new([], 1, swells: [Swell { ..roller, phase: 0.25 }, roller])
+  weather = Weather.new(calm(), [
+    Change { sea: both, start: 0.0, duration: 2.0 },
+    Change { sea: Sea.new([], 1, swells: [roller]), start: 1.0, duration: 2.0 },
+  ])
+
+  [dying, growing] = weather.sea_at(2.0).waves else panic("it has 2 waves")
+  expect dying.phase == 0.25 and dying.amplitude.is_near(0.5, 1e-15)
+  expect growing.phase == 0.0 and growing.amplitude.powi(2).is_near(0.75, 1e-15)
+}
+
+test "a swell rolls on between looping seas whose winds merge with it" (seeds: (Int, Int)) {
+  [first, sea] = [(12.0, seeds.0), (20.0, seeds.1)].map(((speed, seed)) => {
+    repeat = Loop { size: 200.0, period: 30.0 }
+    Sea.looping([Wind { speed, spread: 0.0 }], seed, repeat, swells: [roller])
+  }) else panic("it has 2 seas")
+
+  waves = Weather.new(first, [Change { ..to_gale(), sea }]).sea_at(130.0).waves
+  [wave] = waves.filter(wave => wave.wavelength == 200.0) else panic("it has one such wave")
+  expect wave.phase == 0.0 and wave.period == 10.0 and wave.amplitude >= 1.0
+}
+
 fn tiled(speed: Speed) -> Sea {
   Sea.looping([Wind { speed }], 7, Loop { size: 200.0, period: 30.0 })
 }
