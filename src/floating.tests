@@ -77,9 +77,7 @@ fn expect_drawn_edge(surface: Surface, rings: Rings) {
   }
 }
 
-fn few_waves(trial: Trial) -> Surface {
-  Sea.new(trial.conditions.winds(), trial.seed, Options { waves_per_wind: 6 }).at(trial.time())
-}
+fn few_waves(trial: Trial) -> Surface { trial.sea(Options { waves_per_wind: 6 }).at(trial.time()) }
 
 // These are as near to folding as waves can be, and are 4 to 15 spacings long, so some of them
 // fade.

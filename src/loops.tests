@@ -18,7 +18,7 @@ test "every wave completes whole cycles in any loop" (
 }
 
 test "a looping sea has no seam and no jump" (trial: Trial, east: i8, south: i8, laps: i8) {
-  sea = Sea.looping(trial.conditions.winds(), trial.seed, Loop { size: 91.7, period: 23.3 })
+  sea = trial.looping(Loop { size: 91.7, period: 23.3 })
   shift = vec2(F64(east), F64(south)) * 91.7
   here = sea.at(trial.time()).above(trial.place())
   there = sea.at(trial.time() + F64(laps) * 23.3).above(trial.place() + shift)
@@ -27,7 +27,8 @@ test "a looping sea has no seam and no jump" (trial: Trial, east: i8, south: i8,
 }
 
 test "a large loop hardly changes the waves" (trial: Trial) {
-  free = trial.sea()
+  // The trial's swells are left out, since those that are alike merge in a loop of any size.
+  free = Sea.new(trial.conditions.winds(), trial.seed)
   looped = Sea.looping(trial.conditions.winds(), trial.seed, Loop { size: 1e7, period: 1e5 })
   expect looped.significant_height().is_near(free.significant_height(), 1e-9)
   for wave in looped.waves {

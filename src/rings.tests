@@ -1,8 +1,6 @@
 import ./model { Trial, carried, exact, facing_areas, in_thirds, is_close, open_sides, steep_wave }
 
-fn small_sea(trial: Trial) -> Sea {
-  Sea.new(trial.conditions.winds(), trial.seed, Options { waves_per_wind: 9 })
-}
+fn small_sea(trial: Trial) -> Sea { trial.sea(Options { waves_per_wind: 9 }) }
 
 test "the levels have no crack between them" (trial: Trial, is_wider: Bool) {
   set_time_limit(120s)

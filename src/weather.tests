@@ -268,14 +268,15 @@ data Pick { conditions: Conditions, is_reseeded: Bool, form: Form }
 type Form = open | looping | thinned | upright | doubled | calm
 
 fn Pick.sea(self) -> Sea {
-  (winds, seed) = (@conditions.winds(), Int(@is_reseeded))
+  (winds, swells, seed) = (@conditions.winds(), @conditions.swells(), Int(@is_reseeded))
   options = Options { waves_per_wind: 5 }
-  sea = Sea.new(winds, seed, options)
+  sea = Sea.new(winds, seed, options, swells)
   match @form {
     :open => sea
-    :looping => Sea.looping(winds, seed, Loop { size: 120.0, period: 17.0 }, options)
+    :looping => Sea.looping(winds, seed, Loop { size: 120.0, period: 17.0 }, options, swells)
     :thinned => sea.for_spacing(2.0)
-    :upright => Sea.new(winds, seed, Options { ..options, steepness: 0.1, foam_threshold: 0.05 })
+    :upright =>
+      Sea.new(winds, seed, Options { ..options, steepness: 0.1, foam_threshold: 0.05 }, swells)
     :doubled =>
       Sea.of_waves(sea.waves + sea.waves.map(wave => Wave { ..wave, phase: 0.3 }), options)
     :calm => calm()
@@ -295,13 +296,14 @@ fn Plan.changes(self) -> List<Change> { @steps.map(step => step.change()) }
 fn Plan.weather(self) -> Weather { Weather.new(@first.sea(), @changes()) }
 
 // The rules in NOTES.md, worked out from the first sea each time.
-data PlainSea { waves: List<Wave>, threshold: F64, height: F64 }
+data PlainSea { waves: List<Wave>, threshold: F64, height: F64, has_swell: Bool }
 
 fn PlainSea.of(sea: Sea) -> PlainSea {
   PlainSea {
     waves: sea.waves,
     threshold: sea.foam_rule.threshold,
     height: sea.foam_rule.roughness.powi(4),
+    has_swell: sea.has_swell,
   }
 }
 
@@ -320,14 +322,24 @@ fn plain_change(from: PlainSea, to: PlainSea, u: F64) -> PlainSea {
   if u <= 0.0 { return from }
   if u >= 1.0 { return to }
   share = 6.0 * u.powi(5) - 15.0 * u.powi(4) + 10.0 * u.powi(3)
-  var waves = List<Wave>(), unpaired = copy to.waves
-  for wave in from.waves {
-    found = unpaired.find_where(other => {
-      Wave { ..other, phase: wave.phase, amplitude: wave.amplitude, sway: wave.sway } == wave
-    })
+  var partners: List<Wave?> = List.filled(from.waves.size, none), unpaired = copy to.waves
+  for (by_phase, by_amplitude) in [(true, true), (true, false), (false, false)] {
+    if by_phase and not (from.has_swell and to.has_swell) { continue }
+    for i, wave in from.waves {
+      if partners[i] is not none { continue }
+      found = unpaired.find_where(other => {
+        Wave { ..other, phase: wave.phase, amplitude: wave.amplitude, sway: wave.sway } == wave
+          and (not by_phase or (other.phase - wave.phase).floor_mod(1.0) == 0.0)
+          and (not by_amplitude or other.amplitude == wave.amplitude)
+      })
 
-    other = if found is some(index) { unpaired.remove(index) } else { absent(wave) }
-    waves.push(plain_wave(wave, other, share))
+      if found is some(index) { partners[i] = unpaired.remove(index) }
+    }
+  }
+
+  var waves = List<Wave>()
+  for i, wave in from.waves {
+    waves.push(plain_wave(wave, partners[i] else absent(wave), share))
   }
 
   for wave in unpaired { waves.push(plain_wave(absent(wave), wave, share)) }
@@ -336,6 +348,7 @@ fn plain_change(from: PlainSea, to: PlainSea, u: F64) -> PlainSea {
     waves: waves.sorted_by(wave => -wave.wavelength),
     threshold: (1.0 - share) * from.threshold + share * to.threshold,
     height: ((1.0 - share) * from.height.powi(2) + share * to.height.powi(2)).sqrt(),
+    has_swell: from.has_swell or to.has_swell,
   }
 }
 
