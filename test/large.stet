@@ -1,5 +1,5 @@
 // Tries sizes that are too slow for the ordinary tests, through the calls that a user has.
-import seas { Change, Grid, Loop, Mesh, Options, Rings, Sea, Surface, Weather, Wind }
+import seas { Change, Grid, Loop, Mesh, Options, Rings, Sea, Surface, Swell, Weather, Wind }
 import vectors { Vec2, vec2 }
 
 data Broken { rule: Text }
@@ -61,6 +61,33 @@ fn try_weathers(first: Sea, corner: Vec2<F64>) {
   check(piled.sea_at(3050.0) == piling[299].sea, "the pile goes when a change runs to its end")
 }
 
+// A hundred swells share each period and heading, and most of the short ones are too steep.
+fn try_swells(winds: [Wind], corner: Vec2<F64>) {
+  swells = List.filled_by(50_000, i => Swell {
+    height: F64(1 + i % 97),
+    period: F64(1 + i % 100),
+    direction: F64(i / 10_000),
+    phase: F64(i % 89) / 88.0,
+  })
+
+  first = Sea.new(winds, 1, swells: swells)
+  check(first.waves.size == 48 * winds.size + swells.size, "each swell adds a wave")
+  looped = Sea.looping(winds, 1, Loop { size: 4096.0, period: 600.0 }, swells: swells)
+  grid = Grid { corner, spacing: 0.1, columns: 8, rows: 8 }
+  check(matches_heights(looped.at(0.0).mesh(grid), looped.at(600.0)), "many swells loop together")
+
+  sea = Sea.new(winds, 2, swells: swells.reversed())
+  weather = Weather.new(first, [Change { sea, start: 0.0, duration: 2.0 }])
+  [before, during] = [first, weather.sea_at(1.0)].map(water => {
+    rolling = water.waves.filter(wave => wave.period == wave.period.round())
+    rolling.map(wave => (wave.period, wave.amplitude, wave.phase.floor_mod(1.0)))
+  }) else panic("it has 2 seas")
+
+  check(before.size == swells.size and during == before, "every swell rolls on through a change")
+  mesh = weather.at(1.0).mesh(grid)
+  check(faces_up(mesh) and matches_heights(mesh, weather.at(1.0)), "many swells match their mesh")
+}
+
 fn main() {
   winds = [Wind { speed: 35.0, spread: 0.1 }, Wind { speed: 12.0, direction: 0.8 }]
   corner = vec2(-5e4, 3e4)
@@ -84,6 +111,7 @@ fn main() {
   check(matches_heights(mesh, crowded.at(time + 600.0)), "thousands of waves loop together")
 
   try_weathers(crowded, corner)
+  try_swells(winds, corner)
 
   // The ordinary tests pin a seed's sea too, but they don't run the code as it's built for a game.
   heights = mesh.vertices.map(vertex => vertex.position.y)
