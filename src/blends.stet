@@ -127,22 +127,19 @@ fn pair_waves(before: Sea, after: Sea) -> List<WavePair> {
     [:nothing_more]
   }
 
-  var is_paired = List.filled(before.waves.size, false), unpaired = copy after.waves
+  var is_paired = List.filled(before.waves.size, false)
+  var is_placed = List.filled(after.waves.size, false)
   for likeness in rounds {
-    var left = List<Wave>()
-    for wave in unpaired {
+    for number, wave in after.waves {
+      if is_placed[number] { continue }
       if before.find_unpaired(wave, likeness, is_paired) is some(index) {
-        is_paired[index] = true
+        (is_paired[index], is_placed[number]) = (true, true)
         pairs[index] = WavePair.of(before.waves[index], wave)
-      } else {
-        left.push(wave)
+      } else if likeness is :nothing_more {
+        pairs.push(WavePair.of(wave.flattened(), wave))
       }
     }
-
-    unpaired = left
   }
-
-  for wave in unpaired { pairs.push(WavePair.of(wave.flattened(), wave)) }
 
   pairs.sorted_by(pair => -pair.before.wavelength)
 }
@@ -158,9 +155,9 @@ fn Sea.find_unpaired(self, wave: Wave, likeness: Likeness, is_paired: [Bool]) ->
   claim if result is some(index) { index < @waves.size and @waves[index].is_like(wave) }
 
   first = @waves.partition_point(other => other.wavelength > wave.wavelength)
-  end = @waves.partition_point(other => other.wavelength >= wave.wavelength)
-  for index in first..end {
+  for index in first..@waves.size {
     other = @waves[index]
+    if other.wavelength < wave.wavelength { break }
     if not is_paired[index] and other.is_like(wave) and likeness.holds(other, wave) { return index }
   }
 
