@@ -70,6 +70,15 @@ pub fn Sea.new(
   options: Options = Options {},
   swells: [Swell] = [],
 ) -> Sea {
+  // Each swell with any height has its wave, whatever the winds, the seed and the options.
+  claim every swell in swells {
+    if swell.height > 0.0 {
+      any wave in result.waves { swell.is_given_by(wave) }
+    }
+  }
+
+  claim result.waves.size
+    == choose_waves(winds, seed, options).size + swells.count(swell => swell.height > 0.0)
   claim never panics except [check_ranges]
 
   rolling = swell_waves(swells)
@@ -92,6 +101,7 @@ fn choose_waves(winds: [Wind], seed: Int, options: Options) -> List<Wave> {
 fn Sea.of_waves(waves: [Wave], options: Options, has_swell: Bool = false) -> Sea {
   proved require every wave in waves { not wave.is_spike() }
 
+  claim result.waves.size == waves.size
   claim every wave in waves {
     any kept in result.waves { is_swayed(kept, wave) }
   }

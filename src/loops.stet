@@ -33,6 +33,9 @@ pub fn Sea.looping(
   spec raised = choose_waves(winds, seed, options) + swell_waves(swells)
   claim if succeeds { repeat.keeps_all_that_fit(raised, result.waves) }
   claim fails == (raised.size > 0 and every wave in raised { not repeat.has_room_for(wave) })
+
+  // No wind's wave can take over a swell's phase.
+  claim if succeeds { repeat.keeps_phases(swell_waves(swells), result.waves) }
   claim never panics except [check_ranges]
 
   chosen = choose_waves(winds, seed, options)
@@ -48,6 +51,7 @@ fn Loop.fit_all(self, waves: [Wave], swells: [Wave] = []) -> List<Wave> {
   claim every wave in result { @is_repeated_by(wave) }
   claim every wave in result { not wave.is_spike() }
   claim @keeps_all_that_fit(waves + swells, result)
+  claim @keeps_phases(swells, result)
   claim (result.size == 0) == every wave in waves + swells { not @has_room_for(wave) }
   claim never panics except [check_ranges]
 
@@ -56,14 +60,62 @@ fn Loop.fit_all(self, waves: [Wave], swells: [Wave] = []) -> List<Wave> {
   @fit_into(edit by_cycles, swells)
   swell_count = by_cycles.size
   @fit_into(edit by_cycles, waves)
+  prove every i, swell in swells {
+    if @leads(swells, i) { has_phase(by_cycles, @nearest_cycles(swell), swell.phase) }
+  }
+
   fitted = by_cycles.values().map(wave => wave.lowered_to_stand())
-  fitted[swell_count..] + fitted[..swell_count]
+  prove every wave in fitted { @is_repeated_by(wave) }
+  prove every cycles, merged in by_cycles {
+    any wave in fitted {
+      @completes(wave, cycles) and identical(wave.phase, merged.phase)
+    }
+  }
+
+  prove @keeps_all_that_fit(waves, fitted)
+  prove @keeps_all_that_fit(swells, fitted)
+  prove @keeps_phases(swells, fitted)
+  with_first_moved_last(fitted, swell_count)
+}
+
+fn with_first_moved_last(waves: [Wave], count: Size) -> List<Wave> {
+  proved require count <= waves.size
+
+  claim result.size == waves.size
+  claim every wave in waves {
+    any moved in result { identical(moved, wave) }
+  }
+
+  claim every moved in result {
+    any wave in waves { identical(moved, wave) }
+  }
+
+  moved = waves[count..] + waves[..count]
+  prove every i, wave in waves {
+    identical(wave, moved[if i < count { waves.size - count + i } else { i - count }])
+  }
+
+  moved
 }
 
 // Waves that end up alike would stay in step forever, and might cancel out. So they become one wave
 // that has the energy of them all, and the phase of the first.
 fn Loop.fit_into(self, edit by_cycles: Map<Cycles, Wave>, waves: [Wave]) {
   proved require every cycles, fitted in by_cycles { @completes(fitted, cycles) }
+
+  claim every cycles, fitted in by_cycles { @completes(fitted, cycles) }
+  claim every wave in waves {
+    if @has_room_for(wave) { by_cycles.has(@nearest_cycles(wave)) }
+  }
+
+  claim by_cycles.size >= (old by_cycles).size
+  claim by_cycles.size == (old by_cycles).size or any wave in waves { @has_room_for(wave) }
+  claim every cycles, earlier in old by_cycles { has_phase(by_cycles, cycles, earlier.phase) }
+  claim every i, wave in waves {
+    if @leads(waves, i) and not (old by_cycles).has(@nearest_cycles(wave)) {
+      has_phase(by_cycles, @nearest_cycles(wave), wave.phase)
+    }
+  }
 
   claim never panics except [check_ranges]
 
@@ -76,6 +128,19 @@ fn Loop.fit_into(self, edit by_cycles: Map<Cycles, Wave>, waves: [Wave]) {
 
     invariant by_cycles.size == (old by_cycles).size
       or any earlier in waves[..done] { @has_room_for(earlier) }
+
+    invariant by_cycles.size >= (old by_cycles).size
+    invariant every cycles, earlier in old by_cycles { has_phase(by_cycles, cycles, earlier.phase) }
+    invariant every cycles, _ in by_cycles {
+      (old by_cycles).has(cycles)
+        or any earlier in waves[..done] { @nearest_cycles(earlier) == cycles }
+    }
+
+    invariant every i in 0..done {
+      if @leads(waves, i) and not (old by_cycles).has(@nearest_cycles(waves[i])) {
+        has_phase(by_cycles, @nearest_cycles(waves[i]), waves[i].phase)
+      }
+    }
 
     cycles = @cycles_across(wave)
     fitted = @fit(wave, cycles) else continue
@@ -154,6 +219,30 @@ spec fn Loop.keeps_all_that_fit(self, raised: [Wave], kept: [Wave]) -> Bool {
       any fitted in kept { @completes(fitted, @nearest_cycles(wave)) }
     }
   }
+}
+
+// Whether each wave that leads has a kept one with its nearest whole cycles, and its very phase.
+spec fn Loop.keeps_phases(self, given: [Wave], kept: [Wave]) -> Bool {
+  every i, wave in given {
+    if @leads(given, i) {
+      any fitted in kept {
+        @completes(fitted, @nearest_cycles(wave)) and identical(fitted.phase, wave.phase)
+      }
+    }
+  }
+}
+
+// Whether this wave fits, and is the first of those that it would be merged with.
+spec fn Loop.leads(self, waves: [Wave], index: Int) -> Bool {
+  require 0 <= index < waves.size
+
+  @has_room_for(waves[index]) and every earlier in waves[..index] {
+    @nearest_cycles(earlier) != @nearest_cycles(waves[index])
+  }
+}
+
+spec fn has_phase(by_cycles: Map<Cycles, Wave>, cycles: Cycles, phase: F64) -> Bool {
+  by_cycles.get(cycles) is some(wave) and identical(wave.phase, phase)
 }
 
 // Whether the wave completes at least half a cycle along x or z, and then at its new length, at

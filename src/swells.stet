@@ -16,12 +16,20 @@ pub data Swell {
 
 fn swell_waves(swells: [Swell]) -> List<Wave> {
   claim every wave in result { not wave.is_spike() }
+  claim result.size == swells.count(swell => swell.height > 0.0)
+  claim every swell in swells {
+    if swell.height > 0.0 {
+      any wave in result { swell.is_given_by(wave) }
+    }
+  }
 
   swells.filter(swell => swell.height > 0.0).map(swell => swell.wave())
 }
 
 // A swell that's too steep is lowered and not lengthened, since games time things by its period.
 fn Swell.wave(self) -> Wave {
+  claim @is_given_by(result) and not result.is_spike()
+
   amplitude = @height / 2.0
   wave = Wave {
     direction: vec2(@direction.cos_full_range(), @direction.sin_full_range()),
@@ -33,4 +41,15 @@ fn Swell.wave(self) -> Wave {
   }
 
   wave.lowered_to_stand()
+}
+
+// Whether the wave has this swell's crests, and as much of its height as can stand.
+spec fn Swell.is_given_by(self, wave: Wave) -> Bool {
+  length = 9.81 * (@period * @period) / tau
+  identical(wave.direction, vec2(@direction.cos_full_range(), @direction.sin_full_range()))
+    and wave.wavelength == length
+    and wave.period == @period
+    and wave.phase == @phase
+    and wave.amplitude
+      == if 14.0 * (@height / 2.0) <= length { @height / 2.0 } else { length / 14.0 }
 }
