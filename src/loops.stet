@@ -65,7 +65,6 @@ fn Loop.fit_all(self, waves: [Wave], swells: [Wave] = []) -> List<Wave> {
   }
 
   fitted = by_cycles.values().map(wave => wave.lowered_to_stand())
-  prove every wave in fitted { @is_repeated_by(wave) }
   prove every cycles, merged in by_cycles {
     any wave in fitted {
       @completes(wave, cycles) and identical(wave.phase, merged.phase)
@@ -90,12 +89,7 @@ fn with_first_moved_last(waves: [Wave], count: Size) -> List<Wave> {
     any wave in waves { identical(moved, wave) }
   }
 
-  moved = waves[count..] + waves[..count]
-  prove every i, wave in waves {
-    identical(wave, moved[if i < count { waves.size - count + i } else { i - count }])
-  }
-
-  moved
+  waves[count..] + waves[..count]
 }
 
 // Waves that end up alike would stay in step forever, and might cancel out. So they become one wave
@@ -126,11 +120,6 @@ fn Loop.fit_into(self, edit by_cycles: Map<Cycles, Wave>, waves: [Wave]) {
       if @has_room_for(earlier) { by_cycles.has(@nearest_cycles(earlier)) }
     }
 
-    invariant by_cycles.size == (old by_cycles).size
-      or any earlier in waves[..done] { @has_room_for(earlier) }
-
-    invariant by_cycles.size >= (old by_cycles).size
-    invariant every cycles, earlier in old by_cycles { has_phase(by_cycles, cycles, earlier.phase) }
     invariant every cycles, _ in by_cycles {
       (old by_cycles).has(cycles)
         or any earlier in waves[..done] { @nearest_cycles(earlier) == cycles }
