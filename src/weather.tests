@@ -1,6 +1,7 @@
 import ./model { Conditions, carried, facing_areas, in_thirds, is_close, open_sides, steep_wave }
 
 const place = vec2(20.0, 5.0)
+const origin = vec2(0.0, 0.0)
 
 fn calm() -> Sea { Sea.new([], 1) }
 fn breeze() -> Sea { Sea.new([Wind { speed: 5.0 }], 1) }
@@ -195,6 +196,83 @@ test "a change that starts during another cuts it short for good" {
   expect weather.sea_at(140.0).significant_height().is_near(2.406205, 5e-7)
   expect height_at(weather, 140.0).is_near(0.958089, 5e-7)
   for time in [150.0, 155.0, 170.0] { expect weather.sea_at(time).waves.is_empty() }
+}
+
+// A game turns its sea by 0.01 every 2 s, with changes of 10 s.
+fn turning(sea_toward: fn(F64) -> Sea) -> Weather {
+  changes = List.filled_by(30, i => {
+    Change { sea: sea_toward(0.01 * F64(i + 1)), start: 2.0 * F64(i), duration: 10.0 }
+  })
+
+  Weather.new(sea_toward(0.0), changes)
+}
+
+fn expect_water(weather: Weather, time: F64, wave_count: Size, height: F64, over: Place = place) {
+  expect weather.at(time).height(over).is_near(height, 5e-7)
+  expect weather.sea_at(time).waves.size == wave_count
+}
+
+test "a swell that's turned a little at a time doesn't build up" {
+  weather = turning(direction => Sea.new([], 1, swells: [Swell { ..roller, direction }]))
+  expect_water(weather, 60.0, 1, 1.0, origin)
+  expect_water(weather, 5.0, 3, -1.511945, origin)
+  expect_water(weather, 12.0, 1, 0.271964, origin)
+  expect_water(weather, 55.0, 3, -1.563607, origin)
+  expect_water(weather, 65.0, 2, -1.414214, origin)
+  expect_water(weather, 70.0, 1, 1.0, origin)
+
+  // A change brings in its wave just after it starts.
+  starts = List.filled_by(80, i => i).filter(second => {
+    weather.sea_at(F64(second) + 0.5).waves.size > weather.sea_at(F64(second)).waves.size
+  })
+
+  expect starts == [0, 2, 12, 14, 24, 26, 36, 38, 48, 50, 60]
+}
+
+test "a wind that's turned a little at a time doesn't build up" {
+  weather = turning(direction => Sea.new([Wind { speed: 10.0, direction }], 7))
+  expect_water(weather, 40.65, 144, 1.736832, origin)
+  expect_water(weather, 44.4, 144, -1.944674, origin)
+}
+
+test "a gale that's asked for every second arrives in about a minute" {
+  gale = to_gale()
+  weather = Weather.new(breeze(), List.filled_by(120, i => Change { ..gale, start: F64(i) }))
+  expect weather.sea_at(61.0).significant_height().is_near(4.782997, 5e-7)
+  expect weather.sea_at(61.0) == gale.sea and weather.at(61.0) == gale.sea.at(61.0)
+  expect weather.sea_at(31.0).significant_height().is_near(3.402963, 5e-7)
+  expect_water(weather, 31.0, 96, 1.842064)
+}
+
+test "of the changes that wait for one end, the last happens, and may then be cut short" {
+  var unused: List<Change> = [
+    to_gale(),
+    Change { sea: calm(), start: 130.0, duration: 20.0 },
+    Change { sea: breeze(), start: 135.0, duration: 10.0 },
+    Change { sea: Sea.new([Wind { speed: 10.0 }], 7), start: 140.0, duration: 30.0 },
+  ]
+
+  is_cut = each(false, true)
+  if is_cut {
+    unused.push(Change { ..to_gale(), start: 165.0, duration: 10.0 })
+  }
+
+  // They come in every order, and some or all of them are added later.
+  var changes = List<Change>()
+  while not unused.is_empty() { changes.push(unused.remove(each(0..unused.size))) }
+  given = each(0, 2, changes.size)
+  var weather = Weather.new(breeze(), changes[..given])
+  for change in changes[given..] { weather.add(change) }
+
+  expect_water(weather, 140.0, 96, 0.958089)
+  expect_water(weather, 150.0, 0, 0.0)
+  expect_water(weather, 165.0, 48, -0.272128)
+  if is_cut {
+    expect_water(weather, 170.0, 96, -0.872357)
+    expect weather.sea_at(175.0) == to_gale().sea
+  } else {
+    expect_water(weather, 180.0, 48, -0.113546)
+  }
 }
 
 test "of two changes with one start, the first leaves no trace" {
