@@ -11,6 +11,11 @@ pub type Weather { first: Sea, stages: List<Stage> }
   }
   // Each change starts from the sea of that moment, however many were added before or after it.
   claim every i in 0..@stages.size { is_fresh(@first, @stages, i) }
+  // Of two changes in a row, at least one runs to its end, so waves can't pile up.
+  claim every i in 2..@stages.size {
+    @stages[i - 2].change.is_over(@stages[i - 1].change.start)
+      or @stages[i - 1].change.is_over(@stages[i].change.start)
+  }
 
 // A change, with its blend from whatever the sea is at its start. That's kept so that a frame never
 // has to go through the changes before it.

@@ -385,9 +385,28 @@ fn PlainSea.of(sea: Sea) -> PlainSea {
   }
 }
 
+fn Change.end(self) -> F64 { @start + @duration }
+
+// The changes that happen, in order, with the starts that they really have.
+fn plain_schedule(changes: [Change]) -> List<Change> {
+  var left = changes.sorted_by(change => change.start), happening = List<Change>()
+  while not left.is_empty() {
+    var start = left[0].start
+    if happening.last_items(2) is [cut, cutting] and cutting.start < cut.end() {
+      start = max(start, cutting.end())
+    }
+
+    due = left.count(change => change.start <= start)
+    happening.push(Change { ..left[due - 1], start })
+    left.remove_range(0, due)
+  }
+
+  happening
+}
+
 fn plain_weather(first: Sea, changes: [Change], time: F64) -> PlainSea {
   var sea = PlainSea.of(first)
-  begun = changes.filter(change => change.start <= time).sorted_by(change => change.start)
+  begun = plain_schedule(changes).filter(change => change.start <= time)
   for index, change in begun {
     until = if index + 1 < begun.size { begun[index + 1].start } else { time }
     sea = plain_change(sea, PlainSea.of(change.sea), (until - change.start) / change.duration)
@@ -446,23 +465,69 @@ fn plain_wave(from: Wave, to: Wave, share: F64) -> Wave {
 }
 
 // Every start and end that a plan can have, and times between them.
-const plan_times: List<F64> = List.filled_by(41, step => F64(step) / 2.0 - 0.5)
+const plan_times: List<F64> = List.filled_by(57, step => F64(step) / 2.0 - 0.5)
+
+fn expect_plain_sea(weather: Weather, first: Sea, changes: [Change], time: F64) {
+  (found, plain) = (PlainSea.of(weather.sea_at(time)), plain_weather(first, changes, time))
+  expect found.threshold.is_near(plain.threshold, 1e-12)
+  expect found.height.is_near(plain.height, 1e-10)
+  expect found.waves.size == plain.waves.size
+  for index, wave in plain.waves {
+    expect is_close(carried([found.waves[index]], place, time), carried([wave], place, time), 1e-9)
+  }
+}
 
 test "a weather's seas are those of the plain rules" (plan: Plan) {
   (weather, first, changes) = (plan.weather(), plan.first.sea(), plan.changes())
-  for time in plan_times {
-    (found, plain) = (PlainSea.of(weather.sea_at(time)), plain_weather(first, changes, time))
-    expect found.threshold.is_near(plain.threshold, 1e-12)
-    expect found.height.is_near(plain.height, 1e-10)
-    expect found.waves.size == plain.waves.size
-    for index, wave in plain.waves {
-      expect is_close(
-        carried([found.waves[index]], place, time),
-        carried([wave], place, time),
-        1e-9,
-      )
-    }
+  for time in plan_times { expect_plain_sea(weather, first, changes, time) }
+}
+
+// Each of these is a 2 m roller, and has a heading of its own.
+fn numbered_sea(number: Int) -> Sea {
+  Sea.new([], 1, swells: [Swell { ..roller, direction: 0.01 * F64(number) }])
+}
+
+// Up to 40 changes in 40 s, in no order, each to a sea of its own.
+fn crowded_changes(seed: Int) -> List<Change> {
+  var rng = random.new(seed)
+  List.filled_by(1 + rng.below(40), i => {
+    Change { sea: numbered_sea(i + 1), start: F64(rng.below(40)), duration: F64(1 + rng.below(12)) }
+  })
+}
+
+const crowded_times: List<F64> = List.filled_by(130, step => F64(step) / 2.0)
+
+test "crowded changes follow the plain rules, in whatever order they're added" (seed: Int) {
+  (first, changes) = (numbered_sea(0), crowded_changes(seed))
+  var weather = Weather.new(first)
+  for index, change in changes {
+    weather.add(change)
+    expect weather == Weather.new(first, changes[..=index])
   }
+
+  for time in crowded_times { expect_plain_sea(weather, first, changes, time) }
+}
+
+test "the water never has more than three seas' waves, or is more than 73% too high" (seed: Int) {
+  weather = Weather.new(numbered_sea(0), crowded_changes(seed))
+  for time in crowded_times {
+    sea = weather.sea_at(time)
+    expect sea.waves.size <= 3 and sea.max_height() <= 1.7321
+  }
+}
+
+test "a sea is late by at most one change, and by one more if it's asked for again" (
+  seed: Int,
+  pause: u8,
+) {
+  (asks, latest) = each((1, 64), (60, 76))
+  wanted = List.filled_by(asks, i => {
+    Change { sea: numbered_sea(-1), start: F64(40 + i * (1 + Int(pause) % 15)), duration: 12.0 }
+  })
+
+  // From 40 s it may wait for 12 s, and be cut short at its last moment by one that takes as long.
+  weather = Weather.new(numbered_sea(0), crowded_changes(seed) + wanted)
+  for second in latest..100 { expect weather.sea_at(F64(second)) == numbered_sea(-1) }
 }
 
 test "adding a change is like giving it last, and leaves the water before it alone" (plan: Plan) {
@@ -500,14 +565,14 @@ fn speed_between(now: Vec3<F64>, next: Vec3<F64>, last: Vec3<F64>) -> Vec3<F64> 
 }
 
 test "a point's velocity is how fast it moves, however changes interrupt each other" (plan: Plan) {
-  weather = plan.weather()
+  (weather, schedule) = (plan.weather(), plain_schedule(plan.changes()))
   for time in plan_times {
     [now, next, last] = [time, time + tick, time + 2.0 * tick].map(moment => {
       carried(weather.sea_at(moment).waves, place, moment)
     }) else panic("it has 3 moments")
 
     // A new wave grows as the time to the power of 1.5, which ticks can only roughly follow.
-    is_start = plan.steps.any(step => F64(step.start % 12) == time)
+    is_start = schedule.any(change => change.start == time)
     velocity = weather.at(time).follow(place).velocity
     expect is_close(velocity, speed_between(now, next, last), if is_start { 0.1 } else { 1e-5 })
     if is_start {
@@ -554,7 +619,7 @@ test "whitecaps have the weather's velocities" {
 }
 
 test "the water never jumps, on a mesh or off it" (plan: Plan) {
-  weather = plan.weather()
+  (weather, schedule) = (plan.weather(), plain_schedule(plan.changes()))
   grid = Grid { corner: place, spacing: 2.0, columns: 3, rows: 1 }
   for time in plan_times {
     [earlier, now, later] = [time - 1e-9, time, time + 1e-9].map(moment => {
@@ -562,8 +627,9 @@ test "the water never jumps, on a mesh or off it" (plan: Plan) {
       surface.mesh(grid).vertices + [surface.above(place)]
     }) else panic("it has 3 moments")
 
-    is_cut = plan.changes().any(change => change.start == time)
-      and plan.changes().any(change => change.start < time < change.start + change.duration)
+    is_cut = schedule.find_where(change => change.start == time) is some(index)
+      and index > 0
+      and time < schedule[index - 1].end()
     for i, point in now {
       for other in [earlier[i], later[i]] {
         expect is_close(point.position, other.position, 1e-6)
