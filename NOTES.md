@@ -5,7 +5,7 @@
 - **What should a loop do to a swell?** Few swells repeat with just the period, heading and length that were given. Rule 3 wins, so a swell is fitted, merged or dropped like any other wave. A loop could instead be refused if it would change or drop one.
 
 ## Rules that must always hold
-These hold at every moment of a weather too.
+These hold at every moment of a weather too. Here and below, a change's start and end are those that it really has, unless they're called given.
 
 1. A boat floats on the water that the player sees. One that's floated on the rings is at the height that they draw, wherever they draw water: that of the flat triangle over its place, apart from rounding. On the whole sea, the height above a place is that of the surface point which the waves have carried there.
 2. The surface never folds over itself, whatever the winds and swells, and no triangle of a mesh turns over within 1e14 spacings of the origin. That's every place for a spacing of 1 cm or more.
@@ -15,8 +15,8 @@ These hold at every moment of a weather too.
 6. The same winds, swells, seed and options give every player the same sea, and the same seas and changes give the same weather.
 7. Slopes and velocities are those of the surface itself, also while it changes, and foam is only on crests. The one exception is a ring's faded edge, where normals ignore the slope that the fade adds.
 8. No wave is higher, from trough to crest, than a seventh of its length, apart from rounding.
-9. A weather's water never jumps, however its changes follow or interrupt each other. Velocities may step only where a change is cut short.
-10. Up to a weather's first start, the water is the first sea's. From a change's end to the next start, it's that change's sea. Adding a change leaves the water before its start alone. All three hold bit for bit.
+9. However a weather's changes follow or interrupt each other, its water never jumps, and never has the waves of more than three of the given seas. Velocities may step only where a change is cut short.
+10. Up to a weather's first start, the water is the first sea's. From a change's end to the next start, it's that change's sea. Adding a change leaves the water before its given start alone. All three hold bit for bit.
 11. A swell's crests come at the same places and times, whatever the seed, in a loop too.
 
 ## Other rules
@@ -43,7 +43,9 @@ These hold at every moment of a weather too.
 - A wave with exactly the same heading, length and period in both seas is one wave. Its phase turns by the new sea's share, the shorter way round, and upward on a tie. Waves so alike within one sea stay apart, and pair with the other's in listed order, apart from the next rule. Of other waves with equal lengths, the old sea's are listed first.
 - A swell that's in both seas rolls on through a change, even beside others of its period and heading. So if both seas have swells, alike waves with the same phase and amplitude pair first, and then those with the same phase. A swell that a loop has fitted differently in one sea is another wave there.
 - During a change, foam's threshold is averaged, and so is the square of the significant height that it goes by. For a thinned sea that's still the whole sea's height, so foam doesn't jump as a change starts or ends.
-- Changes happen in order of their starts. One that starts while another is under way cuts that one short for good, and its old sea is the sea of that moment. At that instant, velocities are the later change's, and so are those of that sea.
-- At its very start, a change has brought in no waves. So of changes with the same start, only the one that was given or added last has any effect.
+- Changes go in order of their given starts. One that starts while another is under way cuts that one short for good, and its old sea is the sea of that moment. At that instant, velocities are the later change's, and so are those of that sea.
+- A change that cuts another short can't be cut short itself. One that would do so waits, and starts just as that one ends. It keeps its whole duration, and may then be cut short like any other.
+- Of the changes that wait for one end, or were given just that start, only the one with the latest given start happens. Adding an earlier change can move the later ones, and so alter which of them happen.
+- At its very start, a change has brought in no waves. Of changes with the same given start, only the one that was given or added last counts. The others cut nothing short, and aren't cut short.
 - A change ends at `start + duration`, as floats add up, so one that starts at that sum doesn't cut it short.
 - During a change, an amplitude or a sway under 1e-100 m becomes 0, which keeps frames fast. The wave stays in the list.

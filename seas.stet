@@ -21,6 +21,7 @@ part src/spots
 part src/floating
 part src/blends
 part src/weather
+part src/timing
 part proofs/steepness
 part proofs/grids
 part proofs/rings

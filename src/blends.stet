@@ -72,8 +72,8 @@ fn WavePair.wave(self, shares: Shares) -> Wave {
   }
 }
 
-// A wave whose dying keeps being cut short would shrink into the subnormal floats and stay there,
-// and arithmetic on those makes a frame up to ten times slower.
+// A wave that's cut short a hair into its growth could be left among the subnormal floats, and
+// arithmetic on those makes a frame up to ten times slower.
 fn unless_negligible(meters: F64) -> F64 {
   if meters >= 1e-100 { meters } else { 0.0 }
 }

@@ -1,7 +1,7 @@
 // Takes the water from one sea to the next as time passes.
 part of seas
 
-// The water becomes this sea, over `duration` seconds from the time `start`.
+// The water becomes this sea, over `duration` seconds from the time `start`, unless it has to wait.
 pub data Change { sea: Sea, start: Finite, duration: Period }
 
 // A first sea and the changes that follow it. One Weather serves for all times, in any order.
@@ -9,20 +9,27 @@ pub type Weather { first: Sea, stages: List<Stage> }
   claim every i in 0..@stages.size {
     every j in 0..i { @stages[j].change.start < @stages[i].change.start }
   }
-  // Each change starts from the sea of that moment, however many were added before or after it.
+  claim are_in_order(@stages)
+  // Each change has its turn, and starts from the sea of that moment, however many were added
+  // before or after it.
+  claim every i in 0..@stages.size { is_on_time(@stages, i) }
   claim every i in 0..@stages.size { is_fresh(@first, @stages, i) }
-  // Of two changes in a row, at least one runs to its end, so waves can't pile up.
-  claim every i in 2..@stages.size {
-    @stages[i - 2].change.is_over(@stages[i - 1].change.start)
-      or @stages[i - 1].change.is_over(@stages[i].change.start)
-  }
+  // A change that cuts another short runs to its end, so waves can't pile up.
+  claim every i in 2..@stages.size { runs_out_if_cutting(@stages, i - 1) }
+  // Nothing else holds a change up.
+  claim every i in 0..@stages.size { waits_only_for_a_cut(@stages, i) }
 
-// A change, with its blend from whatever the sea is at its start. That's kept so that a frame never
-// has to go through the changes before it.
-type Stage { change: Change, blend: Blend }
+// A change as it was given, with its blend from whatever the sea is when it really starts. That's
+// kept so that a frame never has to go through the changes before it.
+//
+// Changes that wait for one end all get that start, and only the last has a blend. The others never
+// happen, but they're kept, since adding an earlier change can give them a turn.
+type Stage { change: Change, timing: Timing, blend: Blend? }
+  claim @change.start <= @timing.start and @change.duration == @timing.duration
 
-// The changes may be in any order. Of those with the same start, the last one cuts the others short
-// before they've done anything.
+// The changes may be in any order. Of those with the same start, only the last counts. One that
+// starts during another cuts it short, unless that one cut a change short itself. Then it waits for
+// that one's end, and of the changes that wait for one end, only the last happens.
 pub fn Weather.new(take first: Sea, changes: [Change] = []) -> Weather {
   var weather = Weather { first, stages: [] }
   for change in take changes.sorted_by(change => change.start) { weather.add(change) }
@@ -30,33 +37,90 @@ pub fn Weather.new(take first: Sea, changes: [Change] = []) -> Weather {
   weather
 }
 
-// Adds a change, as if it had been given last. The water before its start stays the same.
+// Adds a change, as if it had been given last. The water before its given start stays the same.
 pub fn Weather.add(edit self, take change: Change) {
   claim @agrees_before(old self, (old change).start)
 
-  // No change is lost, apart from one with the same start.
+  // No change is forgotten, apart from one with the same start.
   claim any stage in @stages { identical(stage.change, old change) }
   claim every earlier in old @stages {
     earlier.change.start == (old change).start
       or any stage in @stages { identical(stage.change, earlier.change) }
   }
 
-  index = @count_before(change.start)
-  blend = Blend.new(@sea_at(change.start), change.sea)
-  if @has_start_at(index, change.start) { _ = @stages.remove(index) }
-  @stages.insert(index, Stage { change, blend })
+  index = @stages.partition_point(stage => stage.change.start < change.start)
+  if @stages.get(index) is some(same) and same.change.start == change.start {
+    _ = @stages.remove(index)
+  }
 
-  // The next change has a new old sea, and so does each one after it that cuts another short.
-  for later in index + 1..@stages.size {
-    invariant every i in 0..@stages.size { i == later or is_fresh(@first, @stages, i) }
-    invariant if index + 1 < later < @stages.size
-        and @stages[later - 1].change.is_over(@stages[later].change.start) {
-      is_fresh(@first, @stages, later)
+  timing = change.given_timing()
+  @stages.insert(index, Stage { change, timing, blend: none })
+  if index > 0 and is_passed_over(@stages, index - 1) { @stages[index - 1].blend = none }
+  prove every i in 0..index { identical(@stages[i].timing, (old @stages)[i].timing) }
+  prove every i in 0..index - 1 { identical(@stages[i], (old @stages)[i]) }
+  prove every i in 0..index {
+    @stages[i].blend is none or identical(@stages[i], (old @stages)[i])
+  }
+
+  prove every i in 0..index { is_fresh_since(@stages, 0, i) }
+  replan(@first, edit @stages, index)
+  prove every i in 2..@stages.size { runs_out_if_cutting(@stages, i - 1) } by {
+    one_cut_in_a_row(@stages, i - 1)
+  }
+
+  prove every i in 0..@stages.size { waits_only_for_a_cut(@stages, i) } by { one_wait(@stages, i) }
+}
+
+// Works out the stage at this index, which is new, and the later ones that it affects. Those may
+// move or have a new old sea, up to one that happens when it did before and runs to its end.
+fn replan(first: Sea, edit stages: List<Stage>, index: Size) {
+  proved require index < stages.size
+  proved require are_in_order(stages[..index]) and are_in_order(stages[index + 1..])
+  proved require every i in 0..stages.size { index <= i <= index + 1 or is_on_time(stages, i) }
+  proved require every i in 0..index { is_fresh(first, stages, i) }
+  proved require every i in index + 1..stages.size { is_fresh_since(stages, index + 1, i) }
+
+  claim are_in_order(stages)
+  claim every i in 0..stages.size { is_on_time(stages, i) }
+  claim every i in 0..stages.size { is_fresh(first, stages, i) }
+  claim stages.size == (old stages).size
+  claim every i, stage in stages { identical(stage.change, (old stages)[i].change) }
+  claim every i in 0..index { identical(stages[i], (old stages)[i]) }
+
+  for later in index..stages.size {
+    invariant stages.size == (old stages).size
+    invariant every i, stage in stages { identical(stage.change, (old stages)[i].change) }
+    invariant every i, stage in stages { index <= i < later or identical(stage, (old stages)[i]) }
+    invariant are_in_order(stages[..later])
+    invariant every i in 0..later { is_on_time(stages, i) }
+    invariant every i in 0..later { is_fresh(first, stages, i) }
+
+    was = stages[later].timing
+    renew(first, edit stages, later)
+    has_stayed = later > index and stages[later].timing == was
+    if has_stayed and not is_passed_over(stages, later) and not is_cut_short(stages, later) {
+      proof the_rest_stay(first, old stages, stages, index + 1, later)
+      break
     }
+  }
+}
 
-    start = @stages[later].change.start
-    if later > index + 1 and @stages[later - 1].change.is_over(start) { break }
-    @stages[later].blend = Blend.new(@stages[later - 1].sea_at(start), @stages[later].change.sea)
+// Works out one stage from those before it.
+fn renew(first: Sea, edit stages: List<Stage>, index: Size) {
+  proved require index < stages.size and are_in_order(stages[..index])
+
+  claim stages.size == (old stages).size
+  claim every i, stage in stages { i == index or identical(stage, (old stages)[i]) }
+  claim identical(stages[index].change, (old stages)[index].change)
+  claim are_in_order(stages[..=index])
+  claim is_on_time(stages, index) and is_fresh(first, stages, index)
+
+  timing = timing_at(stages, index)
+  stages[index].timing = timing
+  stages[index].blend = if is_passed_over(stages, index) {
+    none
+  } else {
+    Blend.new(sea_among(first, stages[..index], timing.start), stages[index].change.sea)
   }
 }
 
@@ -67,7 +131,7 @@ pub fn Weather.at(self, time: Finite) -> Surface {
     if @is_settled(index, time) { identical(result, stage.change.sea.at(time)) }
   }
 
-  count = @count_before(time)
+  count = count_before(@stages, time)
   if count == 0 { return @first.at(time) }
 
   // A change begins at no speed, so the water then moves as its old sea's would.
@@ -83,17 +147,46 @@ pub fn Weather.sea_at(self, time: Finite) -> Sea {
     if @is_settled(index, time) { identical(result, stage.change.sea) }
   }
 
-  count = @count_before(time)
-  if count == 0 { @first } else { @stages[count - 1].sea_at(time) }
+  sea_among(@first, @stages, time)
+}
+
+fn sea_among(first: Sea, stages: [Stage], time: Finite) -> Sea {
+  proved require are_in_order(stages)
+
+  count = count_before(stages, time)
+  if count == 0 { first } else { stages[count - 1].sea_at(time) }
 }
 
 // Whether this change's blend is from the sea of the moment that it starts.
 spec fn is_fresh(first: Sea, stages: [Stage], index: Int) -> Bool {
   require 0 <= index < stages.size
 
-  Stage { change, blend } = stages[index]
-  before = if index == 0 { first } else { stages[index - 1].sea_at(change.start) }
-  identical(blend, Blend.new(before, change.sea))
+  is_fresh_since(stages, 0, index)
+    and (stages[0].timing.start < stages[index].timing.start or stages[index].blends_from(first))
+}
+
+// The same, as far as the stages from `least` on can tell.
+spec fn is_fresh_since(stages: [Stage], least: Int, index: Int) -> Bool {
+  require 0 <= least <= index < stages.size
+
+  start = stages[index].timing.start
+  (stages[index].blend is none) == is_passed_over(stages, index) and every j in least..index {
+    if stages[j].timing.start < start <= stages[j + 1].timing.start {
+      stages[index].follows(stages[j])
+    }
+  }
+}
+
+spec fn Stage.follows(self, earlier: Stage) -> Bool {
+  opaque
+  @blend is none
+    or (earlier.sea_at(@timing.start) returns _ and @blends_from(earlier.sea_at(@timing.start)))
+}
+
+spec fn Stage.blends_from(self, before: Sea) -> Bool {
+  opaque
+  blend = @blend else return true
+  Blend.new(before, @change.sea) returns _ and identical(blend, Blend.new(before, @change.sea))
 }
 
 spec fn Weather.is_before_changes(self, time: F64) -> Bool {
@@ -103,42 +196,54 @@ spec fn Weather.is_before_changes(self, time: F64) -> Bool {
 // Whether the time is from this change's end to the next start.
 spec fn Weather.is_settled(self, index: Int, time: F64) -> Bool {
   stage = @stages.get(index) else return false
-  Change { start, duration, .. } = stage.change
+  Timing { start, duration, .. } = stage.timing
   start < time
     and start + duration <= time
-    and every later in @stages[index + 1..] { time <= later.change.start }
+    and every later in @stages[index + 1..] { time <= later.timing.start }
 }
 
 // Whether the two have the same first sea, and the same stages that start before this time.
 spec fn Weather.agrees_before(self, other: Weather, time: Finite) -> Bool {
   identical(@first, other.first)
-    and identical(@stages[..@count_before(time)], other.stages[..other.count_before(time)])
+    and keeps_past(@stages, other.stages, time)
+    and keeps_past(other.stages, @stages, time)
+}
+
+spec fn keeps_past(stages: [Stage], others: [Stage], time: Finite) -> Bool {
+  every i, stage in stages {
+    if stage.timing.start < time { i < others.size and identical(others[i], stage) }
+  }
 }
 
 // How many changes start before this time. One that starts just then has done nothing yet.
-fn Weather.count_before(self, time: Finite) -> Size {
-  claim result <= @stages.size
-  claim every index, stage in @stages { (index < result) == (stage.change.start < time) }
+fn count_before(stages: [Stage], time: Finite) -> Size {
+  proved require are_in_order(stages)
 
-  @stages.partition_point(stage => stage.change.start < time)
+  claim result <= stages.size
+  claim every index, stage in stages { (index < result) == (stage.timing.start < time) }
+
+  stages.partition_point(stage => stage.timing.start < time)
 }
 
 fn Weather.has_start_at(self, index: Size, time: Finite) -> Bool {
-  @stages.get(index) is some(stage) and stage.change.start == time
+  @stages.get(index) is some(stage) and stage.timing.start == time
 }
 
 // The time has to be after the change's start.
-fn Stage.sea_at(self, time: Finite) -> Sea {
-  if @change.is_over(time) { @change.sea } else { @blend.sea(Shares.at(@change.passed(time))) }
+fn Stage.sea_at(self, time: F64) -> Sea {
+  if @timing.is_over(time) {
+    @change.sea
+  } else {
+    @kept_blend().sea(Shares.at(@timing.passed(time)))
+  }
 }
 
 fn Stage.at(self, time: Finite) -> Surface {
-  if @change.is_over(time) { return @change.sea.at(time) }
-  passed = @change.passed(time)
-  @blend.surface(Shares.at(passed), eased_slope(passed) / @change.duration, time)
+  if @timing.is_over(time) { return @change.sea.at(time) }
+  passed = @timing.passed(time)
+  @kept_blend().surface(Shares.at(passed), eased_slope(passed) / @timing.duration, time)
 }
 
-// This adds as a game would to start the next change, so that rounding can't cut this one short.
-fn Change.is_over(self, time: Finite) -> Bool { time >= @start + @duration }
-
-fn Change.passed(self, time: Finite) -> Fraction { (time - @start) / @duration }
+fn Stage.kept_blend(self) -> read Blend {
+  @blend else panic("the last change with each start has a blend")
+}

@@ -275,6 +275,21 @@ test "of the changes that wait for one end, the last happens, and may then be cu
   }
 }
 
+test "a change that wasn't going to happen does, once an earlier one frees it" {
+  var weather = Weather.new(
+    numbered_sea(0),
+    [0, 1, 2, 3].map(i => {
+      Change { sea: numbered_sea(i + 1), start: 2.0 * F64(i), duration: 10.0 }
+    }),
+  )
+
+  expect weather.sea_at(12.0) == numbered_sea(2) and weather.sea_at(22.0) == numbered_sea(4)
+
+  // This replaces the first change, and has ended when the second starts.
+  weather.add(Change { sea: numbered_sea(1), start: 0.0, duration: 2.0 })
+  expect weather.sea_at(14.0) == numbered_sea(3) and weather.sea_at(24.0) == numbered_sea(4)
+}
+
 test "of two changes with one start, the first leaves no trace" {
   first = Change { sea: each(calm(), tiled(15.0)), start: 100.0, duration: 20.0 }
   weather = Weather.new(breeze(), [first, to_gale()])
@@ -306,7 +321,7 @@ test "a change that starts as another ends doesn't cut it short" (tenths: u16, t
   expect weather.sea_at(end) == first.sea and weather.sea_at(end + 1.0).waves.size == 48
 }
 
-test "a wave that's cut short a thousand times never has a subnormal size" {
+test "no wave has a subnormal size, in a thousand changes or a hair into one" {
   [first, a, b] = [1, 2, 3].map(seed => {
     Sea.new([Wind { speed: 9.0 }], seed, Options { waves_per_wind: 2 })
   }) else panic("it has 3 seas")
@@ -316,13 +331,16 @@ test "a wave that's cut short a thousand times never has a subnormal size" {
   })
 
   weather = Weather.new(first, changes)
-  for change in changes {
-    waves = weather.sea_at(change.start + 1.0).waves
-    expect waves.size == if change.start == 0.0 { 4 } else { 6 }
+  for i in 0..changes.size {
+    // Every third change cuts the one before it short.
+    waves = weather.sea_at(F64(i + 1)).waves
+    expect waves.size == if i == 1 { 6 } else if i == 0 or i % 3 == 1 { 4 } else { 2 }
     for size in waves.flat_map(wave => [wave.amplitude, wave.sway]) {
       expect size == 0.0 or size * size >= F64.smallest_normal()
     }
   }
+
+  expect weather.sea_at(1e-103).waves.count(wave => wave.amplitude + wave.sway == 0.0) == 2
 }
 
 // README.md gives this as a limit.

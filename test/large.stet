@@ -52,13 +52,21 @@ fn try_weathers(first: Sea, corner: Vec2<F64>) {
     check(weather.sea_at(change.start + 9.0) == change.sea, "each of thousands of changes ends")
   }
 
-  piling = List.filled_by(300, number => numbered_change(number, 60.0))
-  piled = Weather.new(first, piling)
-  check(piled.sea_at(2995.0).waves.size == first.waves.size + 300 * 48, "cut changes pile up waves")
-  surface = piled.at(2995.0)
+  // Each of these would cut the last one short, and adding an earlier one moves all the others.
+  crowding = List.filled_by(5000, number => numbered_change(number, 60.0))
+  var crowded = Weather.new(first, crowding[100..])
+  for change in reverse crowding[..100] { crowded.add(change) }
+
+  check(crowded == Weather.new(first, crowding), "waiting changes can be added in any order")
+  for change in crowding[7..] {
+    check(crowded.sea_at(change.start + 5.0).waves.size <= 3 * 48, "waves don't pile up")
+  }
+
+  check(crowded.sea_at(15.0).waves.size == first.waves.size + 2 * 48, "a cut mixes three seas")
+  surface = crowded.at(15.0)
   mesh = surface.mesh(Grid { corner, spacing: 0.1, columns: 16, rows: 16 })
-  check(faces_up(mesh) and matches_heights(mesh, surface), "piled waves match their mesh")
-  check(piled.sea_at(3050.0) == piling[299].sea, "the pile goes when a change runs to its end")
+  check(faces_up(mesh) and matches_heights(mesh, surface), "three seas' waves match their mesh")
+  check(crowded.sea_at(50_110.0) == crowding[4999].sea, "the last change arrives")
 }
 
 // A hundred swells share each period and heading, and most of the short ones are too steep.
