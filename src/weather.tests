@@ -145,6 +145,22 @@ test "a swell rolls on between looping seas whose winds merge with it" (seeds: (
   expect wave.phase == 0.0 and wave.period == 10.0 and wave.amplitude >= 1.0
 }
 
+test "a swell keeps its crests as it rolls into or out of a looping sea" {
+  (winds, repeat) = ([Wind { speed: 10.0 }], Loop { size: 200.0, period: 30.0 })
+  plain = Sea.looping(winds, 4, repeat)
+  rolling = Sea.looping(winds, 4, repeat, swells: [roller])
+  (first, sea) = each((plain, rolling), (rolling, plain))
+  weather = Weather.new(first, [Change { ..to_gale(), sea }])
+  expect_water(weather, 130.0, 47, 0.793375, origin)
+
+  [wind, swell] = weather.sea_at(130.0).waves
+      .filter(wave => wave.wavelength == 200.0 and wave.direction == vec2(1.0, 0.0))
+      .sorted_by(wave => wave.amplitude)
+    else panic("it has two such waves")
+  expect wind.amplitude.is_near(0.105510, 5e-7) and wind.phase.is_near(0.425989, 5e-7)
+  expect swell.amplitude.is_near(0.714935, 5e-7) and swell.phase == 0.0
+}
+
 fn tiled(speed: Speed) -> Sea {
   Sea.looping([Wind { speed }], 7, Loop { size: 200.0, period: 30.0 })
 }
