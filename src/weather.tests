@@ -161,6 +161,48 @@ test "a swell keeps its crests as it rolls into or out of a looping sea" {
   expect swell.amplitude.is_near(0.714935, 5e-7) and swell.phase == 0.0
 }
 
+// A sea with any of three swells, which a wind's waves are likely to match in a loop.
+data Rolling { has_swell: [Bool; 3], is_open: Bool, is_thinned: Bool }
+
+fn Rolling.sea(self, winds: [Wind], seed: Int) -> Sea {
+  var swells = List<Swell>()
+  for i, period in [10.0, 7.0, 10.0] {
+    if @has_swell[i] {
+      swells.push(Swell { height: 1.0 + F64(i), period, phase: F64(i) / 4.0 })
+    }
+  }
+
+  options = Options { waves_per_wind: 10 }
+  sea = if @is_open {
+    Sea.new(winds, seed, options, swells)
+  } else {
+    Sea.looping(winds, seed, Loop { size: 200.0, period: 30.0 }, options, swells)
+  }
+
+  if @is_thinned { sea.for_spacing(20.0) } else { sea }
+}
+
+// It begins with the sea of another weather's moment, and its second change cuts the first short.
+fn rolling_weather(picks: [Rolling; 4], winds: [Wind], seed: Int) -> Weather {
+  changes = List.filled_by(4, i => {
+    Change { sea: picks[i].sea(winds, seed +% i), start: F64(i), duration: 2.0 }
+  })
+
+  Weather.new(Weather.new(changes[0].sea, changes[1..2]).sea_at(2.0), changes[2..])
+}
+
+test "the swells' crests are those that they'd have with no wind" (picks: [Rolling; 4], seed: Int) {
+  windless = rolling_weather(picks, [], 0)
+  weather = rolling_weather(picks, [Wind { speed: 12.0, spread: 0.0 }], seed)
+  for time in [2.0, 2.5, 3.5, 4.5, 5.0] {
+    for swell in windless.sea_at(time).waves {
+      expect weather.sea_at(time).waves.any(wave => {
+        Wave { ..wave, amplitude: swell.amplitude, sway: swell.sway } == swell
+      })
+    }
+  }
+}
+
 fn tiled(speed: Speed) -> Sea {
   Sea.looping([Wind { speed }], 7, Loop { size: 200.0, period: 30.0 })
 }
@@ -408,11 +450,15 @@ fn Plan.changes(self) -> List<Change> { @steps.map(step => step.change()) }
 fn Plan.weather(self) -> Weather { Weather.new(@first.sea(), @changes()) }
 
 // The rules in NOTES.md, worked out from the first sea each time.
-data PlainSea { waves: List<Wave>, threshold: F64, height: F64, has_swell: Bool }
+data PlainSea { waves: List<PlainWave>, threshold: F64, height: F64, has_swell: Bool }
+data PlainWave { wave: Wave, is_swell: Bool }
 
+// The generated seas' swells are known by their phases, which no wind's wave has.
 fn PlainSea.of(sea: Sea) -> PlainSea {
   PlainSea {
-    waves: sea.waves,
+    waves: sea.waves.map(wave => {
+      PlainWave { wave, is_swell: sea.has_swell and [0.0, 0.4].has(wave.phase) }
+    }),
     threshold: sea.foam_rule.threshold,
     height: sea.foam_rule.roughness.powi(4),
     has_swell: sea.has_swell,
@@ -453,13 +499,16 @@ fn plain_change(from: PlainSea, to: PlainSea, u: F64) -> PlainSea {
   if u <= 0.0 { return from }
   if u >= 1.0 { return to }
   share = 6.0 * u.powi(5) - 15.0 * u.powi(4) + 10.0 * u.powi(3)
-  var partners: List<Wave?> = List.filled(from.waves.size, none), unpaired = copy to.waves
+  var partners: List<PlainWave?> = List.filled(from.waves.size, none), unpaired = copy to.waves
   for (by_phase, by_amplitude) in [(true, true), (true, false), (false, false)] {
     if by_phase and not (from.has_swell and to.has_swell) { continue }
-    for i, wave in from.waves {
+    for i, plain in from.waves {
       if partners[i] is not none { continue }
-      found = unpaired.find_where(other => {
-        Wave { ..other, phase: wave.phase, amplitude: wave.amplitude, sway: wave.sway } == wave
+      found = unpaired.find_where(candidate => {
+        (wave, other) = (plain.wave, candidate.wave)
+        candidate.is_swell == plain.is_swell
+          and Wave { ..other, phase: wave.phase, amplitude: wave.amplitude, sway: wave.sway }
+            == wave
           and (not by_phase or (other.phase - wave.phase).floor_mod(1.0) == 0.0)
           and (not by_amplitude or other.amplitude == wave.amplitude)
       })
@@ -468,7 +517,7 @@ fn plain_change(from: PlainSea, to: PlainSea, u: F64) -> PlainSea {
     }
   }
 
-  var waves = List<Wave>()
+  var waves = List<PlainWave>()
   for i, wave in from.waves {
     waves.push(plain_wave(wave, partners[i] else absent(wave), share))
   }
@@ -476,26 +525,31 @@ fn plain_change(from: PlainSea, to: PlainSea, u: F64) -> PlainSea {
   for wave in unpaired { waves.push(plain_wave(absent(wave), wave, share)) }
 
   PlainSea {
-    waves: waves.sorted_by(wave => -wave.wavelength),
+    waves: waves.sorted_by(plain => -plain.wave.wavelength),
     threshold: (1.0 - share) * from.threshold + share * to.threshold,
     height: ((1.0 - share) * from.height.powi(2) + share * to.height.powi(2)).sqrt(),
     has_swell: from.has_swell or to.has_swell,
   }
 }
 
-fn absent(wave: Wave) -> Wave { Wave { ..wave, amplitude: 0.0, sway: 0.0 } }
+fn absent(plain: PlainWave) -> PlainWave {
+  PlainWave { ..plain, wave: Wave { ..plain.wave, amplitude: 0.0, sway: 0.0 } }
+}
 
-fn plain_wave(from: Wave, to: Wave, share: F64) -> Wave {
+fn plain_wave(before: PlainWave, after: PlainWave, share: F64) -> PlainWave {
+  (from, to) = (before.wave, after.wave)
   var turn = to.phase - from.phase
   while turn > 0.5 { turn -= 1.0 }
   while turn <= -0.5 { turn += 1.0 }
 
-  Wave {
+  wave = Wave {
     ..from,
     phase: from.phase + share * turn,
     amplitude: ((1.0 - share) * from.amplitude.powi(2) + share * to.amplitude.powi(2)).sqrt(),
     sway: (1.0 - share) * from.sway + share * to.sway,
   }
+
+  PlainWave { ..before, wave }
 }
 
 // Every start and end that a plan can have, and times between them.
@@ -506,8 +560,9 @@ fn expect_plain_sea(weather: Weather, first: Sea, changes: [Change], time: F64) 
   expect found.threshold.is_near(plain.threshold, 1e-12)
   expect found.height.is_near(plain.height, 1e-10)
   expect found.waves.size == plain.waves.size
-  for index, wave in plain.waves {
-    expect is_close(carried([found.waves[index]], place, time), carried([wave], place, time), 1e-9)
+  for index, expected in plain.waves {
+    moved = carried([found.waves[index].wave], place, time)
+    expect is_close(moved, carried([expected.wave], place, time), 1e-9)
   }
 }
 
