@@ -17,7 +17,7 @@ These hold at every moment of a weather too. Here and below, a change's start an
 8. No wave is higher, from trough to crest, than a seventh of its length, apart from rounding.
 9. However a weather's changes follow or interrupt each other, its water never jumps, and never has the waves of more than three of the given seas. Velocities may step only where a change is cut short.
 10. Up to a weather's first start, the water is the first sea's. From a change's end to the next start, it's that change's sea. Adding a change leaves the water before its given start alone. All three hold bit for bit.
-11. A swell's crests come at the same places and times, whatever the seed, in a loop too.
+11. A swell's crests come at the same places and times, whatever the seed, also in a loop and during a change.
 
 ## Other rules
 - The water is deep, gravity is 9.81 m/s², and each wind has blown long enough to raise its full sea (the Pierson-Moskowitz spectrum). There's no shore, depth or fetch.
@@ -41,6 +41,7 @@ These hold at every moment of a weather too. Here and below, a change's start an
 - `height_on_rings` gives none where no triangle is over the place, once the waves have moved the outermost edge. Within rounding of that edge, which is under a billionth of a cell, it may give either answer.
 - When a fraction u of a change has passed, the new sea's share is 6u⁵ − 15u⁴ + 10u³, and the old sea has the rest. The water has the waves of both, each with its own heading, length and period. A wave's squared amplitude and its sway are averaged by those shares, and count as 0 in a sea that lacks it.
 - A wave with exactly the same heading, length and period in both seas is one wave. Its phase turns by the new sea's share, the shorter way round, and upward on a tie. Waves so alike within one sea stay apart, and pair with the other's in listed order, apart from the next rule. Of other waves with equal lengths, the old sea's are listed first.
+- In a change, a swell's wave and a wind's are never one wave, however alike. A loop's wave that has any swell merged into it is a swell's. That stays so in a thinned sea, and in the sea of a moment.
 - A swell that's in both seas rolls on through a change, even beside others of its period and heading. So if both seas have swells, alike waves with the same phase and amplitude pair first, and then those with the same phase. A swell that a loop has fitted differently in one sea is another wave there.
 - During a change, foam's threshold is averaged, and so is the square of the significant height that it goes by. For a thinned sea that's still the whole sea's height, so foam doesn't jump as a change starts or ends.
 - Changes go in order of their given starts. One that starts while another is under way cuts that one short for good, and its old sea is the sea of that moment. At that instant, velocities are the later change's, and so are those of that sea.

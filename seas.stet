@@ -53,8 +53,12 @@ pub type Sea {
   // These are in order, longest first. A shader can draw the same water from them.
   pub readonly waves: List<Wave>,
   foam_rule: FoamRule,
-  has_swell: Bool,  // Whether any swell went into it, which decides how a change pairs its waves.
+  // These decide how a change pairs its waves: whether each one is a swell's, and whether any swell
+  // went into the sea, even one that it has since lost.
+  is_swell: List<Bool>,
+  has_swell: Bool,
 } where cannot_fold(waves)
+  claim @is_swell.size == @waves.size
   // Wherever the crests meet, neighboring points keep nearly a tenth of the distance between them.
   claim total_squeeze(@waves) <= 0.901
   claim every wave in @waves { wave.can_stand() }
@@ -83,7 +87,8 @@ pub fn Sea.new(
   claim never panics except [check_ranges]
 
   rolling = swell_waves(swells)
-  Sea.of_waves(choose_waves(winds, seed, options) + rolling, options, has_swell: rolling.size > 0)
+  waves = choose_waves(winds, seed, options) + rolling
+  Sea.of_waves(waves, options, swell_count: rolling.size, has_swell: rolling.size > 0)
 }
 
 // Each wind draws its own random numbers, so changing one doesn't reshuffle the others' waves.
@@ -99,7 +104,13 @@ fn choose_waves(winds: [Wind], seed: Int, options: Options) -> List<Wave> {
   waves
 }
 
-fn Sea.of_waves(waves: [Wave], options: Options, has_swell: Bool = false) -> Sea {
+// The last `swell_count` waves are swells'.
+fn Sea.of_waves(
+  waves: [Wave],
+  options: Options,
+  swell_count: Size = 0,
+  has_swell: Bool = false,
+) -> Sea {
   proved require every wave in waves { not wave.is_spike() }
 
   claim result.waves.size == waves.size
@@ -112,11 +123,14 @@ fn Sea.of_waves(waves: [Wave], options: Options, has_swell: Bool = false) -> Sea
   }
 
   check_ranges(waves)
+  var marked = List.filled_by(waves.size, i => (waves[i], i >= waves.size - swell_count))
+  marked.sort_by(((wave, _)) => -wave.wavelength)
 
   // allow(slow-guard): It's one pass over the waves, when a sea is made.
   Sea {
-    waves: with_safe_sway(waves.sorted_by(wave => -wave.wavelength), options.steepness),
+    waves: with_safe_sway(marked.map(((wave, _)) => wave), options.steepness),
     foam_rule: FoamRule.new(options.foam_threshold, significant_height_of(waves)),
+    is_swell: marked.map(((_, is_swell)) => is_swell),
     has_swell,
   }
 }

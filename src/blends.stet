@@ -41,17 +41,18 @@ type WavePair {
   amplitude_after: F64,
   sway_after: F64,
   turn: F64,  // How many cycles its phase gains.
+  is_swell: Bool,
 }
   claim @before.is_sound() and Wave { ..@before, amplitude: @amplitude_after }.is_sound()
 
 spec fn Wave.is_sound(self) -> Bool { @is_in_range() and @can_stand() }
 
-fn WavePair.of(before: Wave, after: Wave) -> WavePair {
+fn WavePair.of(before: Wave, after: Wave, is_swell: Bool) -> WavePair {
   proved require before.is_sound() and after.is_sound() and before.wavelength == after.wavelength
 
   upward = (after.phase - before.phase).floor_mod(1.0)
   turn = if upward <= 0.5 { upward } else { upward - 1.0 }
-  WavePair { before, amplitude_after: after.amplitude, sway_after: after.sway, turn }
+  WavePair { before, amplitude_after: after.amplitude, sway_after: after.sway, turn, is_swell }
 }
 
 fn WavePair.wave(self, shares: Shares) -> Wave {
@@ -118,7 +119,9 @@ fn pair_waves(before: Sea, after: Sea) -> List<WavePair> {
   // A weather keeps these, so they're given no more room than they could need.
   var pairs = List<WavePair>()
   pairs.reserve(before.waves.size + after.waves.size)
-  for wave in before.waves { pairs.push(WavePair.of(wave, wave.flattened())) }
+  for index, wave in before.waves {
+    pairs.push(WavePair.of(wave, wave.flattened(), before.is_swell[index]))
+  }
 
   // A swell that's in both seas has to find itself, before another of its period and heading does.
   rounds: [Likeness] = if before.has_swell and after.has_swell {
@@ -132,11 +135,12 @@ fn pair_waves(before: Sea, after: Sea) -> List<WavePair> {
   for likeness in rounds {
     for number, wave in after.waves {
       if is_placed[number] { continue }
-      if before.find_unpaired(wave, likeness, is_paired) is some(index) {
+      is_swell = after.is_swell[number]
+      if before.find_unpaired(wave, is_swell, likeness, is_paired) is some(index) {
         (is_paired[index], is_placed[number]) = (true, true)
-        pairs[index] = WavePair.of(before.waves[index], wave)
+        pairs[index] = WavePair.of(before.waves[index], wave, is_swell)
       } else if likeness is :nothing_more {
-        pairs.push(WavePair.of(wave.flattened(), wave))
+        pairs.push(WavePair.of(wave.flattened(), wave, is_swell))
       }
     }
   }
@@ -150,15 +154,25 @@ spec fn are_longest_first(pairs: [WavePair]) -> Bool {
   }
 }
 
-// The index of the first wave that's like this one, and has no partner yet.
-fn Sea.find_unpaired(self, wave: Wave, likeness: Likeness, is_paired: [Bool]) -> Size? {
-  claim if result is some(index) { index < @waves.size and @waves[index].is_like(wave) }
+// The index of the first wave that's like this one, and has no partner yet. A swell's wave never
+// pairs with a wind's, or the seed would have a say in its phase.
+fn Sea.find_unpaired(
+  self,
+  wave: Wave,
+  is_swell: Bool,
+  likeness: Likeness,
+  is_paired: [Bool],
+) -> Size? {
+  claim if result is some(index) {
+    index < @waves.size and @waves[index].is_like(wave) and @is_swell[index] == is_swell
+  }
 
   first = @waves.partition_point(other => other.wavelength > wave.wavelength)
   for index in first..@waves.size {
     other = @waves[index]
     if other.wavelength < wave.wavelength { break }
-    if not is_paired[index] and other.is_like(wave) and likeness.holds(other, wave) { return index }
+    if is_paired[index] or not other.is_like(wave) { continue }
+    if likeness.holds(other, wave) and @is_swell[index] == is_swell { return index }
   }
 
   none
@@ -186,6 +200,7 @@ fn Blend.sea(self, shares: Shares) -> Sea {
       shares.average(@foam_before.threshold, @foam_after.threshold),
       shares.average_by_squares(@foam_before.sea_height(), @foam_after.sea_height()),
     ),
+    is_swell: @pairs.map(pair => pair.is_swell),
     has_swell: @has_swell,
   }
 }

@@ -40,19 +40,22 @@ pub fn Sea.looping(
 
   chosen = choose_waves(winds, seed, options)
   rolling = swell_waves(swells)
-  fitted = repeat.fit_all(chosen, rolling)
+  Fitted { waves: fitted, swell_count } = repeat.fit_all(chosen, rolling)
   if fitted.is_empty() and chosen.size + rolling.size > 0 { fail LoopTooSmall {} }
-  Sea.of_waves(fitted, options, has_swell: rolling.size > 0)
+  Sea.of_waves(fitted, options, swell_count, has_swell: rolling.size > 0)
 }
+
+// The last `swell_count` waves are those that have any swell in them.
+data Fitted { waves: List<Wave>, swell_count: Size }
 
 // A wave that's too steep once it's fitted and merged is lowered, since it wouldn't repeat at
 // another length.
-fn Loop.fit_all(self, waves: [Wave], swells: [Wave] = []) -> List<Wave> {
-  claim every wave in result { @is_repeated_by(wave) }
-  claim every wave in result { not wave.is_spike() }
-  claim @keeps_all_that_fit(waves + swells, result)
-  claim @keeps_phases(swells, result)
-  claim (result.size == 0) == every wave in waves + swells { not @has_room_for(wave) }
+fn Loop.fit_all(self, waves: [Wave], swells: [Wave] = []) -> Fitted {
+  claim every wave in result.waves { @is_repeated_by(wave) }
+  claim every wave in result.waves { not wave.is_spike() }
+  claim @keeps_all_that_fit(waves + swells, result.waves)
+  claim @keeps_phases(swells, result.waves)
+  claim (result.waves.size == 0) == every wave in waves + swells { not @has_room_for(wave) }
   claim never panics except [check_ranges]
 
   // The swells go in first, so that the seed can't move their crests, but they're listed last.
@@ -74,7 +77,7 @@ fn Loop.fit_all(self, waves: [Wave], swells: [Wave] = []) -> List<Wave> {
   prove @keeps_all_that_fit(waves, fitted)
   prove @keeps_all_that_fit(swells, fitted)
   prove @keeps_phases(swells, fitted)
-  with_first_moved_last(fitted, swell_count)
+  Fitted { waves: with_first_moved_last(fitted, swell_count), swell_count }
 }
 
 fn with_first_moved_last(waves: [Wave], count: Size) -> List<Wave> {

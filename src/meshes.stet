@@ -35,8 +35,12 @@ pub fn Sea.for_spacing(self, spacing: Length) -> Sea {
 
   proof fewer_waves_squeeze_less(@waves, 4.0 * spacing)
 
+  // The longest come first, so those that are kept have the same indexes.
+  waves = @waves.filter(wave => fits_spacing(wave.wavelength, spacing))
+  is_swell = copy @is_swell[..waves.size]
+
   // allow(slow-guard): It's one more pass over the waves.
-  Sea { ..self, waves: @waves.filter(wave => fits_spacing(wave.wavelength, spacing)) }
+  Sea { ..self, waves, is_swell }
 }
 
 fn Surface.trains_for(self, spacing: F64) -> [Train] {
