@@ -203,6 +203,29 @@ test "the swells' crests are those that they'd have with no wind" (picks: [Rolli
   }
 }
 
+fn open_roller(direction: F64) -> Sea { Sea.new([], 1, swells: [Swell { ..roller, direction }]) }
+
+fn looping_roller(direction: F64, size: Length) -> Sea {
+  Sea.looping([], 1, Loop { size, period: 60.0 }, swells: [Swell { ..roller, direction }])
+}
+
+test "a swell is one wave, though its two seas round it differently" {
+  across = open_roller(tau / 4.0)
+  (first, sea) = each(
+    (across, looping_roller(tau / 4.0, 2.0 * across.waves[0].wavelength)),
+    (looping_roller(tau / 8.0, 200.0), looping_roller(tau / 8.0, 600.0)),
+    (open_roller(tau / 2.0), open_roller(-tau / 2.0)),
+    (open_roller(0.0), open_roller(tau)),
+  )
+
+  expect_water(Weather.new(first, [Change { ..to_gale(), sea }]), 130.0, 1, 1.0, origin)
+}
+
+test "a swell that's turned by a billionth of a radian is another wave" {
+  weather = Weather.new(open_roller(0.0), [Change { ..to_gale(), sea: open_roller(1e-9) }])
+  expect_water(weather, 130.0, 2, 1.414214, origin)
+}
+
 fn tiled(speed: Speed) -> Sea {
   Sea.looping([Wind { speed }], 7, Loop { size: 200.0, period: 30.0 })
 }
@@ -271,7 +294,7 @@ fn expect_water(weather: Weather, time: F64, wave_count: Size, height: F64, over
 }
 
 test "a swell that's turned a little at a time doesn't build up" {
-  weather = turning(direction => Sea.new([], 1, swells: [Swell { ..roller, direction }]))
+  weather = turning(open_roller)
   expect_water(weather, 60.0, 1, 1.0, origin)
   expect_water(weather, 5.0, 3, -1.511945, origin)
   expect_water(weather, 12.0, 1, 0.271964, origin)
@@ -572,9 +595,7 @@ test "a weather's seas are those of the plain rules" (plan: Plan) {
 }
 
 // Each of these is a 2 m roller, and has a heading of its own.
-fn numbered_sea(number: Int) -> Sea {
-  Sea.new([], 1, swells: [Swell { ..roller, direction: 0.01 * F64(number) }])
-}
+fn numbered_sea(number: Int) -> Sea { open_roller(0.01 * F64(number)) }
 
 // Up to 40 changes in 40 s, in no order, each to a sea of its own.
 fn crowded_changes(seed: Int) -> List<Change> {
