@@ -47,17 +47,45 @@ test "a shared wave's phase turns the shorter way round, and upward on a tie" {
   expect sea.waves == [Wave { ..low_wave(200.0, 5.0, halfway), sway: 4.0 }]
 }
 
-test "waves that differ at all in heading, length or period stay apart" {
-  wave = low_wave(100.0, 1.0)
-  other = each(
-    Wave { ..wave, direction: vec2(1.0, 1e-300) },
-    Wave { ..wave, direction: vec2(-1.0, 0.0) },
-    Wave { ..wave, wavelength: wave.wavelength.nextafter(0.0) },
-    Wave { ..wave, period: wave.period.nextafter(0.0) },
+// The wave with its heading, length or period changed by this much.
+fn nudged_each_way(wave: Wave, by: F64) -> Wave {
+  step = each(by, -by)
+  each(
+    Wave { ..wave, direction: wave.direction.rotate(vec2(step.cos(), step.sin())) },
+    Wave { ..wave, wavelength: wave.wavelength * (1.0 + step) },
+    Wave { ..wave, period: wave.period * (1.0 + step) },
   )
+}
+
+fn drawn_wave(heading: u8, length: u16) -> Wave {
+  wavelength = 0.01 * F64(1 + Int(length))
+  Wave { ..steep_wave(wavelength, F64(heading) / 40.0), amplitude: wavelength / 14.0 }
+}
+
+test "waves that agree to one part in 1e13 are one wave, and no spike" (heading: u8, length: u16) {
+  wave = drawn_wave(heading, length)
+  other = nudged_each_way(wave, each(2e-16, 0.99e-13))
+  steepest = Wave { ..other, amplitude: other.wavelength / 14.0 }
+  waves = between(sea_of([wave]), sea_of([steepest]), each(0.01, 0.99)).waves
+  expect waves.size == 1 and 14.0 * waves[0].amplitude <= waves[0].wavelength * (1.0 + 1e-15)
+}
+
+test "waves that differ by more in heading, length or period stay apart" (
+  heading: u8,
+  length: u16,
+) {
+  wave = Wave { ..drawn_wave(heading, length), amplitude: 1e-4 }
+  other = if each(false, true) {
+    nudged_each_way(wave, 1.01e-13)
+  } else {
+    Wave { ..wave, direction: -wave.direction }
+  }
 
   waves = between(sea_of([wave]), sea_of([other]), 0.5).waves
-  expect waves.size == 2 and waves[0].is_like(wave) and waves[1].is_like(other)
+  expect waves.size == 2
+  expect [wave, other].all(given => {
+    waves.any(kept => Wave { ..kept, amplitude: given.amplitude, sway: given.sway } == given)
+  })
 }
 
 test "a heading of negative zero is the same as one of zero" {

@@ -221,6 +221,38 @@ test "a swell is one wave, though its two seas round it differently" {
   expect_water(Weather.new(first, [Change { ..to_gale(), sea }]), 130.0, 1, 1.0, origin)
 }
 
+test "a swell keeps its height, in whichever way each sea comes by it" (
+  across: (i8, i8),
+  tenths: u8,
+  ways: [u8; 3],
+) {
+  (x, z) = (F64(1 + across.0.abs() % 5), F64(across.1 % 5))
+  swell = Swell {
+    height: each(1.0, 100.0),
+    period: 4.0 + F64(tenths) / 10.0,
+    direction: z.atan2(x),
+  }
+
+  [free] = Sea.new([], 1, swells: [swell]).waves else panic("it has 1 wave")
+
+  // Each sea adds whole turns to its direction, and is open or has a loop that it fits exactly.
+  seas = ways.map(way => {
+    turned = Swell { ..swell, direction: swell.direction + tau * F64(Int(way) % 5 - 2) }
+    tiles = F64(way / 5 % 8)
+    if tiles == 0.0 { return Sea.new([], 1, swells: [turned]) }
+    repeat = Loop { size: tiles * x.hypot(z) * free.wavelength, period: tiles * swell.period }
+    Sea.looping([], 1, repeat, swells: [turned])
+  })
+
+  changes = [1, 2].map(i => Change { sea: seas[i], start: F64(i), duration: 2.0 })
+  weather = Weather.new(seas[0], changes)
+  for time in [1.5, 2.5, 3.5] {
+    waves = weather.sea_at(time).waves
+    expect waves.size == 1
+    expect is_close(carried(waves, place, time), carried([free], place, time), 1e-9)
+  }
+}
+
 test "a swell that's turned by a billionth of a radian is another wave" {
   weather = Weather.new(open_roller(0.0), [Change { ..to_gale(), sea: open_roller(1e-9) }])
   expect_water(weather, 130.0, 2, 1.414214, origin)
@@ -442,7 +474,7 @@ test "similar seas of one seed are 41% higher near the origin halfway, and those
 // A generated sea. There are few of them, so that two often share some waves or all.
 data Pick { conditions: Conditions, is_reseeded: Bool, form: Form }
 
-type Form = open | looping | thinned | upright | doubled | calm
+type Form = open | looping | wide_looping | thinned | upright | doubled | calm
 
 fn Pick.sea(self) -> Sea {
   (winds, swells, seed) = (@conditions.winds(), @conditions.swells(), Int(@is_reseeded))
@@ -451,6 +483,7 @@ fn Pick.sea(self) -> Sea {
   match @form {
     :open => sea
     :looping => Sea.looping(winds, seed, Loop { size: 120.0, period: 17.0 }, options, swells)
+    :wide_looping => Sea.looping(winds, seed, Loop { size: 360.0, period: 17.0 }, options, swells)
     :thinned => sea.for_spacing(2.0)
     :upright =>
       Sea.new(winds, seed, Options { ..options, steepness: 0.1, foam_threshold: 0.05 }, swells)
@@ -530,8 +563,7 @@ fn plain_change(from: PlainSea, to: PlainSea, u: F64) -> PlainSea {
       found = unpaired.find_where(candidate => {
         (wave, other) = (plain.wave, candidate.wave)
         candidate.is_swell == plain.is_swell
-          and Wave { ..other, phase: wave.phase, amplitude: wave.amplitude, sway: wave.sway }
-            == wave
+          and are_alike(wave, other)
           and (not by_phase or (other.phase - wave.phase).floor_mod(1.0) == 0.0)
           and (not by_amplitude or other.amplitude == wave.amplitude)
       })
@@ -555,6 +587,12 @@ fn plain_change(from: PlainSea, to: PlainSea, u: F64) -> PlainSea {
   }
 }
 
+fn are_alike(a: Wave, b: Wave) -> Bool {
+  a.direction.cross(b.direction).atan2(a.direction.dot(b.direction)).abs() <= 1e-13
+    and (a.wavelength / b.wavelength).is_near(1.0, 1e-13)
+    and (a.period / b.period).is_near(1.0, 1e-13)
+}
+
 fn absent(plain: PlainWave) -> PlainWave {
   PlainWave { ..plain, wave: Wave { ..plain.wave, amplitude: 0.0, sway: 0.0 } }
 }
@@ -565,8 +603,9 @@ fn plain_wave(before: PlainWave, after: PlainWave, share: F64) -> PlainWave {
   while turn > 0.5 { turn -= 1.0 }
   while turn <= -0.5 { turn += 1.0 }
 
+  longer = if to.wavelength > from.wavelength { to } else { from }
   wave = Wave {
-    ..from,
+    ..longer,
     phase: from.phase + share * turn,
     amplitude: ((1.0 - share) * from.amplitude.powi(2) + share * to.amplitude.powi(2)).sqrt(),
     sway: (1.0 - share) * from.sway + share * to.sway,
