@@ -48,11 +48,24 @@ type WavePair {
 spec fn Wave.is_sound(self) -> Bool { @is_in_range() and @can_stand() }
 
 fn WavePair.of(before: Wave, after: Wave, is_swell: Bool) -> WavePair {
-  proved require before.is_sound() and after.is_sound() and before.wavelength == after.wavelength
+  proved require before.is_sound() and after.is_sound()
+
+  // If rounding has made them differ, it's the longer that can carry the height of either.
+  Wave { direction, wavelength, period, .. } = if after.wavelength > before.wavelength {
+    after
+  } else {
+    before
+  }
 
   upward = (after.phase - before.phase).floor_mod(1.0)
   turn = if upward <= 0.5 { upward } else { upward - 1.0 }
-  WavePair { before, amplitude_after: after.amplitude, sway_after: after.sway, turn, is_swell }
+  WavePair {
+    before: Wave { ..before, direction, wavelength, period },
+    amplitude_after: after.amplitude,
+    sway_after: after.sway,
+    turn,
+    is_swell,
+  }
 }
 
 fn WavePair.wave(self, shares: Shares) -> Wave {
@@ -92,8 +105,14 @@ fn WavePair.growth(self, wave: Wave, rate: F64) -> Growth {
 // The wave as it counts in a sea that lacks it.
 fn Wave.flattened(self) -> Wave { Wave { ..self, amplitude: 0.0, sway: 0.0 } }
 
+// Two seas can round one wave differently. This is in radians, or a share of a length or a period.
+const like_within = 1e-13
+
 fn Wave.is_like(self, other: Wave) -> Bool {
-  @direction == other.direction and @wavelength == other.wavelength and @period == other.period
+  @direction.cross(other.direction).abs() <= like_within
+    and @direction.dot(other.direction) > 0.0
+    and @wavelength.is_near(other.wavelength, like_within * max(@wavelength, other.wavelength))
+    and @period.is_near(other.period, like_within * max(@period, other.period))
 }
 
 // What two waves that are alike must also share, to pair up in one round.
@@ -167,10 +186,11 @@ fn Sea.find_unpaired(
     index < @waves.size and @waves[index].is_like(wave) and @is_swell[index] == is_swell
   }
 
-  first = @waves.partition_point(other => other.wavelength > wave.wavelength)
+  margin = 2.0 * like_within * wave.wavelength
+  first = @waves.partition_point(other => other.wavelength > wave.wavelength + margin)
   for index in first..@waves.size {
     other = @waves[index]
-    if other.wavelength < wave.wavelength { break }
+    if other.wavelength < wave.wavelength - margin { break }
     if is_paired[index] or not other.is_like(wave) { continue }
     if likeness.holds(other, wave) and @is_swell[index] == is_swell { return index }
   }
