@@ -163,6 +163,20 @@ test "swells that end up alike are merged, with the phase of the first" {
   expect sea.waves.map(wave => (wave.amplitude, wave.phase)) == [(5.0, 0.25)]
 }
 
+test "a slight swell doesn't take over a large one's crests, but an equal one that's first does" {
+  large = Swell { height: 2.0, period: 10.0 }
+  slight = Swell { height: 0.1, period: 12.0, phase: 0.5 }
+  (swells, amplitude, phase) = each(
+    ([slight, large], 1.001249, 0.0),
+    ([large, slight], 1.001249, 0.0),
+    ([Swell { ..slight, height: 2.0, phase: 0.25 }, large], 1.414214, 0.25),
+  )
+
+  sea = Sea.looping([], 1, Loop { size: 156.131, period: 60.0 }, swells: swells)
+  [wave] = sea.waves else panic("it has 1 wave")
+  expect wave.period == 10.0 and wave.amplitude.is_near(amplitude, 5e-7) and wave.phase == phase
+}
+
 test "a loop lists swells after the winds' waves of their length, as they were given" {
   // The first wind's longest wave merges with the second swell, and so is listed as that swell.
   winds = [0.0, tau / 2.0].map(direction => Wind { speed: 12.0, direction, spread: 0.0 })
