@@ -34,7 +34,7 @@ pub fn Sea.looping(
   claim if succeeds { repeat.keeps_all_that_fit(raised, result.waves) }
   claim fails == (raised.size > 0 and every wave in raised { not repeat.has_room_for(wave) })
 
-  // No wind's wave can take over a swell's phase.
+  // Neither a wind's wave nor a lower swell can take over a swell's phase.
   claim if succeeds { repeat.keeps_phases(swell_waves(swells), result.waves) }
   claim never panics except [check_ranges]
 
@@ -213,14 +213,26 @@ spec fn Loop.keeps_all_that_fit(self, raised: [Wave], kept: [Wave]) -> Bool {
   }
 }
 
-// Whether each wave that leads has a kept one with its nearest whole cycles, and its very phase.
+// Whether the highest of each set that's merged has a kept wave with its cycles and its very phase.
 spec fn Loop.keeps_phases(self, given: [Wave], kept: [Wave]) -> Bool {
   every i, wave in given {
-    if @leads(given, i) {
+    if @is_highest(given, i) {
       any fitted in kept {
         @completes(fitted, @nearest_cycles(wave)) and identical(fitted.phase, wave.phase)
       }
     }
+  }
+}
+
+// Whether this wave fits, and is the highest of those that it would be merged with, or the first of
+// the highest.
+spec fn Loop.is_highest(self, waves: [Wave], index: Int) -> Bool {
+  require 0 <= index < waves.size
+
+  @has_room_for(waves[index]) and every i, other in waves {
+    @nearest_cycles(other) != @nearest_cycles(waves[index])
+      or other.amplitude < waves[index].amplitude
+      or (other.amplitude == waves[index].amplitude and i >= index)
   }
 }
 

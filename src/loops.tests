@@ -157,10 +157,10 @@ test "a swell keeps its crests whatever the seed, when a wind's waves merge with
   expect waves[0].period == 10.0 and waves[0].phase == 0.25
 }
 
-test "swells that end up alike are merged, with the phase of the first" {
+test "swells that end up alike are merged, with the phase of the highest" {
   swells = [Swell { ..roller, height: 6.0 }, Swell { height: 8.0, period: 11.0, phase: 0.75 }]
   sea = Sea.looping([], 1, Loop { size: 200.0, period: 30.0 }, swells: swells)
-  expect sea.waves.map(wave => (wave.amplitude, wave.phase)) == [(5.0, 0.25)]
+  expect sea.waves.map(wave => (wave.amplitude, wave.phase)) == [(5.0, 0.75)]
 }
 
 test "a slight swell doesn't take over a large one's crests, but an equal one that's first does" {
@@ -175,6 +175,37 @@ test "a slight swell doesn't take over a large one's crests, but an equal one th
   sea = Sea.looping([], 1, Loop { size: 156.131, period: 60.0 }, swells: swells)
   [wave] = sea.waves else panic("it has 1 wave")
   expect wave.period == 10.0 and wave.amplitude.is_near(amplitude, 5e-7) and wave.phase == phase
+}
+
+test "merged swells have their total energy, and the phase and place of the highest" (
+  shapes: List<(u8, u8, u8)>,
+) {
+  // Those with one heading all merge, at a length of 60 m. The highest are lowered first, and the
+  // shorter ones further.
+  swells = List.filled_by(shapes.size, i => {
+    (height, period, heading) = shapes[i]
+    Swell {
+      height: [0.5, 0.6, 1.0, 8.0, 100.0][height % 5],
+      period: [5.5, 6.0, 7.0][period % 3],
+      direction: F64(heading % 4) * tau / 4.0,
+      phase: F64(i) / F64(shapes.size),
+    }
+  })
+
+  heights = swells.map(swell => min(swell.height, 9.81 * swell.period.powi(2) / tau / 7.0))
+  var expected = List<(F64, F64)>()
+  for i, swell in swells {
+    merged = List.filled_by(swells.size, j => j).filter(j => swells[j].direction == swell.direction)
+    if merged.all(j => heights[j] < heights[i] or (heights[j] == heights[i] and j >= i)) {
+      expected.push((swell.phase, min(merged.sum(j => heights[j].powi(2)).sqrt(), 60.0 / 7.0)))
+    }
+  }
+
+  waves = Sea.looping([], 1, Loop { size: 60.0, period: 60.0 }, swells: swells).waves
+  expect waves.size == expected.size
+  for i, (phase, height) in expected {
+    expect waves[i].phase == phase and (2.0 * waves[i].amplitude).is_near(height, 1e-12)
+  }
 }
 
 test "a loop lists swells after the winds' waves of their length, as they were given" {
