@@ -31,7 +31,7 @@ These hold at every moment of a weather too. Here and below, a change's start an
 - A swell that's steeper than rule 8 allows is lowered to a seventh of its length, which is about 0.223 × period². It keeps its period, heading and phase, and a loop starts from the lowered wave.
 - Of waves with equal lengths in a sea from winds, the winds' are listed first, and then the swells in the order given.
 - A wave fits a loop if it completes at least half a cycle along x or z, and then at its new length, at least half of one in the period. A loop drops the others with no warning, and is refused only if none fits.
-- Fitting a wave to a loop changes its length, heading and period. That's slight for one with many cycles, but one that barely fits can be halved in length, turned by 45°, or left with little over a third of its period. It can take a wave past `shortest_wavelength` or its wind's spread. Waves that end up alike become one, with their total energy. If any of them is a swell, that wave has the phase of the first such swell, and is listed as that swell.
+- Fitting a wave to a loop changes its length, heading and period. That's slight for one with many cycles, but one that barely fits can be halved in length, turned by 45°, or left with little over a third of its period. It can take a wave past `shortest_wavelength` or its wind's spread. Waves that end up alike become one, with their total energy. If any of them is a swell, that wave has the phase of the highest such swell, and is listed as that swell. That goes by their heights just before they're fitted, so after any lowering, and a tie goes to the first.
 - Foam depends only on the present moment, so it leaves no trail. A higher sea has more of it, and the steepness doesn't affect it. A coarse mesh has less, since it lacks the short waves.
 - Foam starts where the water's downward acceleration, as a share of gravity, times the fourth root of the sea's significant height in meters, passes `foam_threshold`. Foam is at its thickest 0.12 above the threshold. Below a quarter of the significant height it thins in proportion, to none at still water.
 - A looping sea's foam goes by its waves' natural speeds, and not their fitted ones, so a crest of the same shape foams alike whatever the period.

@@ -59,89 +59,88 @@ fn Loop.fit_all(self, waves: [Wave], swells: [Wave] = []) -> Fitted {
   claim never panics except [check_ranges]
 
   // The swells go in first, so that the seed can't move their crests, but they're listed last.
-  var by_cycles = Map<Cycles, Wave>()
-  @fit_into(edit by_cycles, swells)
-  swell_count = by_cycles.size
-  @fit_into(edit by_cycles, waves)
-  prove every i, swell in swells {
-    if @leads(swells, i) { has_phase(by_cycles, @nearest_cycles(swell), swell.phase) }
-  }
-
-  fitted = by_cycles.values().map(wave => wave.lowered_to_stand())
-  prove every cycles, merged in by_cycles {
+  given = swells + waves
+  merged = @merge(given, swells.size)
+  listed = merged.sorted_by(one => (one.leader < swells.size, one.leader))
+  fitted = listed.map(one => one.wave.lowered_to_stand())
+  prove every one in merged {
     any wave in fitted {
-      @completes(wave, cycles) and identical(wave.phase, merged.phase)
+      identical(wave, Wave { ..one.wave, amplitude: wave.amplitude })
     }
   }
 
+  prove identical(given[..swells.size], swells)
+  prove @keeps_all_that_fit(given, fitted)
   prove @keeps_all_that_fit(waves, fitted)
   prove @keeps_all_that_fit(swells, fitted)
   prove @keeps_phases(swells, fitted)
-  Fitted { waves: with_first_moved_last(fitted, swell_count), swell_count }
+  Fitted { waves: fitted, swell_count: merged.count(one => one.leader < swells.size) }
 }
 
-fn with_first_moved_last(waves: [Wave], count: Size) -> List<Wave> {
-  proved require count <= waves.size
-
-  claim result.size == waves.size
-  claim every wave in waves {
-    any moved in result { identical(moved, wave) }
-  }
-
-  claim every moved in result {
-    any wave in waves { identical(moved, wave) }
-  }
-
-  waves[count..] + waves[..count]
-}
+// A fitted wave, and the index of the one that gave it its phase and its place in the list.
+data Merged { wave: Wave, leader: Size }
 
 // Waves that end up alike would stay in step forever, and might cancel out. So they become one wave
-// that has the energy of them all, and the phase of the first.
-fn Loop.fit_into(self, edit by_cycles: Map<Cycles, Wave>, waves: [Wave]) {
-  proved require every cycles, fitted in by_cycles { @completes(fitted, cycles) }
+// that has the energy of them all. Its leader is the highest swell, or the first wave if there's a
+// tie or no swell. The first `swell_count` waves are the swells.
+fn Loop.merge(self, waves: [Wave], swell_count: Size) -> List<Merged> {
+  proved require swell_count <= waves.size
 
-  claim every cycles, fitted in by_cycles { @completes(fitted, cycles) }
+  claim every one in result { @is_repeated_by(one.wave) }
+  claim (result.size == 0) == every wave in waves { not @has_room_for(wave) }
   claim every wave in waves {
-    if @has_room_for(wave) { by_cycles.has(@nearest_cycles(wave)) }
+    if @has_room_for(wave) {
+      any one in result { @completes(one.wave, @nearest_cycles(wave)) }
+    }
   }
 
-  claim by_cycles.size >= (old by_cycles).size
-  claim by_cycles.size == (old by_cycles).size or any wave in waves { @has_room_for(wave) }
-  claim every cycles, earlier in old by_cycles { has_phase(by_cycles, cycles, earlier.phase) }
-  claim every i, wave in waves {
-    if @leads(waves, i) and not (old by_cycles).has(@nearest_cycles(wave)) {
-      has_phase(by_cycles, @nearest_cycles(wave), wave.phase)
+  claim every i in 0..swell_count {
+    if @is_highest(waves[..swell_count], i) {
+      any one in result {
+        @completes(one.wave, @nearest_cycles(waves[i]))
+          and identical(one.wave.phase, waves[i].phase)
+      }
     }
   }
 
   claim never panics except [check_ranges]
 
   check_ranges(waves)
+  var by_cycles = Map<Cycles, Merged>()
   for done, wave in waves {
-    invariant every cycles, fitted in by_cycles { @completes(fitted, cycles) }
+    invariant every cycles, one in by_cycles {
+      one.leader < done
+        and @has_room_for(waves[one.leader])
+        and @nearest_cycles(waves[one.leader]) == cycles
+        and identical(one.wave.phase, waves[one.leader].phase)
+    }
+
+    invariant every cycles, one in by_cycles { @completes(one.wave, cycles) }
     invariant every earlier in waves[..done] {
       if @has_room_for(earlier) { by_cycles.has(@nearest_cycles(earlier)) }
     }
 
-    invariant every cycles, _ in by_cycles {
-      (old by_cycles).has(cycles)
-        or any earlier in waves[..done] { @nearest_cycles(earlier) == cycles }
-    }
-
-    invariant every i in 0..done {
-      if @leads(waves, i) and not (old by_cycles).has(@nearest_cycles(waves[i])) {
-        has_phase(by_cycles, @nearest_cycles(waves[i]), waves[i].phase)
+    invariant every cycles, one in by_cycles {
+      every i in 0..min(done, swell_count) {
+        if @nearest_cycles(waves[i]) == cycles {
+          one.leader < swell_count and outranks(waves, one.leader, i)
+        }
       }
     }
 
     cycles = @cycles_across(wave)
     fitted = @fit(wave, cycles) else continue
     if edit by_cycles.get(cycles) is some(same) {
-      same.amplitude = same.amplitude.hypot(fitted.amplitude)
+      same.wave.amplitude = same.wave.amplitude.hypot(fitted.amplitude)
+      if done < swell_count and wave.amplitude > waves[same.leader].amplitude {
+        (same.leader, same.wave.phase) = (done, wave.phase)
+      }
     } else {
-      by_cycles[cycles] = fitted
+      by_cycles[cycles] = Merged { wave: fitted, leader: done }
     }
   }
+
+  by_cycles.values()
 }
 
 // How many cycles a wave completes across the tile, along x and z.
@@ -230,23 +229,15 @@ spec fn Loop.is_highest(self, waves: [Wave], index: Int) -> Bool {
   require 0 <= index < waves.size
 
   @has_room_for(waves[index]) and every i, other in waves {
-    @nearest_cycles(other) != @nearest_cycles(waves[index])
-      or other.amplitude < waves[index].amplitude
-      or (other.amplitude == waves[index].amplitude and i >= index)
+    @nearest_cycles(other) != @nearest_cycles(waves[index]) or outranks(waves, index, i)
   }
 }
 
-// Whether this wave fits, and is the first of those that it would be merged with.
-spec fn Loop.leads(self, waves: [Wave], index: Int) -> Bool {
-  require 0 <= index < waves.size
+spec fn outranks(waves: [Wave], index: Int, other: Int) -> Bool {
+  require 0 <= index < waves.size, 0 <= other < waves.size
 
-  @has_room_for(waves[index]) and every earlier in waves[..index] {
-    @nearest_cycles(earlier) != @nearest_cycles(waves[index])
-  }
-}
-
-spec fn has_phase(by_cycles: Map<Cycles, Wave>, cycles: Cycles, phase: F64) -> Bool {
-  by_cycles.get(cycles) is some(wave) and identical(wave.phase, phase)
+  waves[index].amplitude > waves[other].amplitude
+    or (waves[index].amplitude == waves[other].amplitude and index <= other)
 }
 
 // Whether the wave completes at least half a cycle along x or z, and then at its new length, at
