@@ -161,6 +161,21 @@ test "a swell keeps its crests as it rolls into or out of a looping sea" {
   expect swell.amplitude.is_near(0.714935, 5e-7) and swell.phase == 0.0
 }
 
+// With seed 0 none of this wind's waves merges with the roller, and with seed 1 some do.
+test "a loop's swell finds itself among others like it, whether or not a wind has raised it" {
+  repeat = Loop { size: open_roller(0.0).waves[0].wavelength, period: 30.0 }
+  first = Sea.looping([Wind { speed: 8.5 }], each(0, 1), repeat, swells: [roller])
+  three = [Swell { ..roller, height: 1.0 }, Swell { ..roller, phase: 0.25 }, roller]
+  two = [Swell { ..roller, phase: 0.5 }, Swell { ..roller, phase: 0.75 }]
+  weather = Weather.new(first, [
+    Change { sea: Sea.new([], 1, swells: three), start: 0.0, duration: 2.0 },
+    Change { sea: Sea.new([], 1, swells: two), start: 1.0, duration: 2.0 },
+  ])
+
+  waves = weather.sea_at(2.0).waves.filter(wave => wave.period == 10.0 and wave.direction.x == 1.0)
+  expect waves.map(wave => wave.phase) == [0.25, 0.875, 0.25]
+}
+
 // A sea with any of three swells, which a wind's waves are likely to match in a loop.
 data Rolling { has_swell: [Bool; 3], is_open: Bool, is_thinned: Bool }
 
