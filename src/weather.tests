@@ -176,29 +176,45 @@ test "a loop's swell finds itself among others like it, whether or not a wind ha
   expect waves.map(wave => wave.phase) == [0.25, 0.875, 0.25]
 }
 
-// A sea with any of three swells, which a wind's waves are likely to match in a loop.
-data Rolling { has_swell: [Bool; 3], is_open: Bool, is_thinned: Bool }
+// A sea with any of these swells. Its loop fits all but one of them exactly, and a wind's waves are
+// likely to match them there.
+data Rolling { has_swell: [Bool; 5], is_open: Bool, is_thinned: Bool }
+
+// A loop has fewer, since a swell's amplitude is no longer its own once others merge with it.
+fn Rolling.drawn(edit rng: random.Rng) -> Rolling {
+  is_open = rng.below(3) > 0
+  var has_swell = [false; 5]
+  for edit has in has_swell { has = (rng.below(4) > 0) == is_open }
+  Rolling { has_swell, is_open, is_thinned: rng.below(3) == 0 }
+}
+
+const some_swells: List<Swell> = [
+  Swell { ..roller, height: 1.0 },
+  Swell { ..roller, height: 1.5, phase: 0.25 },
+  Swell { ..roller, period: 7.0 },
+  roller,
+  Swell { ..roller, height: 0.5, phase: 0.625 },
+]
 
 fn Rolling.sea(self, winds: [Wind], seed: Int) -> Sea {
   var swells = List<Swell>()
-  for i, period in [10.0, 7.0, 10.0] {
-    if @has_swell[i] {
-      swells.push(Swell { height: 1.0 + F64(i), period, phase: F64(i) / 4.0 })
-    }
+  for i, swell in some_swells {
+    if @has_swell[i] { swells.push(swell) }
   }
 
   options = Options { waves_per_wind: 10 }
   sea = if @is_open {
     Sea.new(winds, seed, options, swells)
   } else {
-    Sea.looping(winds, seed, Loop { size: 200.0, period: 30.0 }, options, swells)
+    repeat = Loop { size: open_roller(0.0).waves[0].wavelength, period: 30.0 }
+    Sea.looping(winds, seed, repeat, options, swells)
   }
 
   if @is_thinned { sea.for_spacing(20.0) } else { sea }
 }
 
 // It begins with the sea of another weather's moment, and its second change cuts the first short.
-fn rolling_weather(picks: [Rolling; 4], winds: [Wind], seed: Int) -> Weather {
+fn rolling_weather(picks: [Rolling], winds: [Wind], seed: Int) -> Weather {
   changes = List.filled_by(4, i => {
     Change { sea: picks[i].sea(winds, seed +% i), start: F64(i), duration: 2.0 }
   })
@@ -207,6 +223,18 @@ fn rolling_weather(picks: [Rolling; 4], winds: [Wind], seed: Int) -> Weather {
 }
 
 test "the swells' crests are those that they'd have with no wind" (picks: [Rolling; 4], seed: Int) {
+  expect_windless_crests(picks, seed)
+}
+
+// Few weathers have a pairing that a swell's amplitude decides, so this tries many.
+test "no wind moves a swell's crests in a thousand weathers" {
+  var rng = random.new(1)
+  for seed in 0..1000 {
+    expect_windless_crests(List.filled_by(4, _ => Rolling.drawn(edit rng)), seed)
+  }
+}
+
+fn expect_windless_crests(picks: [Rolling], seed: Int) {
   windless = rolling_weather(picks, [], 0)
   weather = rolling_weather(picks, [Wind { speed: 12.0, spread: 0.0 }], seed)
   for time in [2.0, 2.5, 3.5, 4.5, 5.0] {
