@@ -43,7 +43,7 @@ These hold at every moment of a weather too. Here and below, a change's start an
 - Two waves are alike if their headings agree to 1e-13 radians, and their lengths and periods to one part in 1e13. Alike waves of the two seas are one wave, with the longer one's heading, length and period, or the old one's on a tie. The step to or from those figures counts as rounding, though a mesh whose four spacings fall between the two lengths gains or loses the wave at once.
 - A shared wave's phase turns by the new sea's share, the shorter way round, and upward on a tie. Waves so alike within one sea stay apart, and pair with the other's in listed order, apart from the next rule. Of other waves with equal lengths, the old sea's are listed first.
 - In a change, a swell's wave and a wind's are never one wave, however alike. A loop's wave that has any swell merged into it is a swell's. That stays so in a thinned sea, and in the sea of a moment.
-- A swell that's in both seas rolls on through a change, even beside others of its period and heading. So if both seas have swells, alike waves with the same phase and amplitude pair first, and then those with the same phase. A swell that a loop has fitted differently in one sea, by more than rounding, is another wave there.
+- A swell that's in both seas rolls on through a change, even beside others of its period and heading. So if both seas have swells, alike waves with the same phase and amplitude pair first, and then those with the same phase. A swell's amplitude there is the one that it would have with no wind, so that the seed has no say. A swell that a loop has fitted differently in one sea, by more than rounding, is another wave there.
 - During a change, foam's threshold is averaged, and so is the square of the significant height that it goes by. For a thinned sea that's still the whole sea's height, so foam doesn't jump as a change starts or ends.
 - Changes go in order of their given starts. One that starts while another is under way cuts that one short for good, and its old sea is the sea of that moment. At that instant, velocities are the later change's, and so are those of that sea.
 - A change that cuts another short can't be cut short itself. One that would do so waits, and starts just as that one ends. It keeps its whole duration, and may then be cut short like any other.

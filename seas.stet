@@ -53,12 +53,12 @@ pub type Sea {
   // These are in order, longest first. A shader can draw the same water from them.
   pub readonly waves: List<Wave>,
   foam_rule: FoamRule,
-  // These decide how a change pairs its waves: whether each one is a swell's, and whether any swell
-  // went into the sea, even one that it has since lost.
-  is_swell: List<Bool>,
-  has_swell: Bool,
+  // These decide how a change pairs its waves. The first has the amplitude that each wave would
+  // have with no wind, or none if it's a wind's.
+  swell_amplitudes: List<F64?>,
+  has_swell: Bool,  // Whether any swell went into it, even one that it has since lost.
 } where cannot_fold(waves)
-  claim @is_swell.size == @waves.size
+  claim @swell_amplitudes.size == @waves.size
   // Wherever the crests meet, neighboring points keep nearly a tenth of the distance between them.
   claim total_squeeze(@waves) <= 0.901
   claim every wave in @waves { wave.can_stand() }
@@ -88,7 +88,7 @@ pub fn Sea.new(
 
   rolling = swell_waves(swells)
   waves = choose_waves(winds, seed, options) + rolling
-  Sea.of_waves(waves, options, swell_count: rolling.size, has_swell: rolling.size > 0)
+  Sea.of_waves(waves, options, rolling.map(wave => wave.amplitude), has_swell: rolling.size > 0)
 }
 
 // Each wind draws its own random numbers, so changing one doesn't reshuffle the others' waves.
@@ -104,11 +104,11 @@ fn choose_waves(winds: [Wind], seed: Int, options: Options) -> List<Wave> {
   waves
 }
 
-// The last `swell_count` waves are swells'.
+// The swells' waves come last, and each has one of `swell_amplitudes`.
 fn Sea.of_waves(
   waves: [Wave],
   options: Options,
-  swell_count: Size = 0,
+  swell_amplitudes: [F64] = [],
   has_swell: Bool = false,
 ) -> Sea {
   proved require every wave in waves { not wave.is_spike() }
@@ -123,14 +123,15 @@ fn Sea.of_waves(
   }
 
   check_ranges(waves)
-  var marked = List.filled_by(waves.size, i => (waves[i], i >= waves.size - swell_count))
+  wind_count = waves.size - swell_amplitudes.size
+  var marked = List.filled_by(waves.size, i => (waves[i], swell_amplitudes.get(i - wind_count)))
   marked.sort_by(((wave, _)) => -wave.wavelength)
 
   // allow(slow-guard): It's one pass over the waves, when a sea is made.
   Sea {
     waves: with_safe_sway(marked.map(((wave, _)) => wave), options.steepness),
     foam_rule: FoamRule.new(options.foam_threshold, significant_height_of(waves)),
-    is_swell: marked.map(((_, is_swell)) => is_swell),
+    swell_amplitudes: marked.map(((_, amplitude)) => amplitude),
     has_swell,
   }
 }

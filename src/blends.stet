@@ -41,13 +41,16 @@ type WavePair {
   amplitude_after: F64,
   sway_after: F64,
   turn: F64,  // How many cycles its phase gains.
-  is_swell: Bool,
+  swell: SwellPair?,
 }
   claim @before.is_sound() and Wave { ..@before, amplitude: @amplitude_after }.is_sound()
 
+// The amplitudes that a swell's wave would have in the two seas, with no wind.
+data SwellPair { before: F64, after: F64 }
+
 spec fn Wave.is_sound(self) -> Bool { @is_in_range() and @can_stand() }
 
-fn WavePair.of(before: Wave, after: Wave, is_swell: Bool) -> WavePair {
+fn WavePair.of(before: Wave, after: Wave, swell: SwellPair?) -> WavePair {
   proved require before.is_sound() and after.is_sound()
 
   // If rounding has made them differ, it's the longer that can carry the height of either.
@@ -64,7 +67,7 @@ fn WavePair.of(before: Wave, after: Wave, is_swell: Bool) -> WavePair {
     amplitude_after: after.amplitude,
     sway_after: after.sway,
     turn,
-    is_swell,
+    swell,
   }
 }
 
@@ -84,6 +87,16 @@ fn WavePair.wave(self, shares: Shares) -> Wave {
     amplitude: unless_negligible(shares.average_by_squares(@before.amplitude, @amplitude_after)),
     sway: unless_negligible(shares.average(@before.sway, @sway_after)),
   }
+}
+
+// An amplitude counts as 0 in a sea that lacks the swell.
+fn SwellPair.of(before: F64?, after: F64?) -> SwellPair? {
+  if before is none and after is none { return none }
+  SwellPair { before: before else 0.0, after: after else 0.0 }
+}
+
+fn SwellPair.amplitude(self, shares: Shares) -> F64 {
+  unless_negligible(shares.average_by_squares(@before, @after))
 }
 
 // A wave that's cut short a hair into its growth could be left among the subnormal floats, and
@@ -118,9 +131,11 @@ fn Wave.is_like(self, other: Wave) -> Bool {
 // What two waves that are alike must also share, to pair up in one round.
 type Likeness = phase_and_amplitude | phase | nothing_more
 
-fn Likeness.holds(self, wave: Wave, other: Wave) -> Bool {
+// A swell goes by its own amplitude, since the seed decides what a loop's winds add to that.
+fn Likeness.holds(self, wave: Wave, swell: F64?, other: Wave, other_swell: F64?) -> Bool {
   match self {
-    :phase_and_amplitude => wave.is_in_step(other) and wave.amplitude == other.amplitude
+    :phase_and_amplitude =>
+      wave.is_in_step(other) and (swell else wave.amplitude) == (other_swell else other.amplitude)
     :phase => wave.is_in_step(other)
     :nothing_more => true
   }
@@ -139,7 +154,8 @@ fn pair_waves(before: Sea, after: Sea) -> List<WavePair> {
   var pairs = List<WavePair>()
   pairs.reserve(before.waves.size + after.waves.size)
   for index, wave in before.waves {
-    pairs.push(WavePair.of(wave, wave.flattened(), before.is_swell[index]))
+    dying = SwellPair.of(before.swell_amplitudes[index], none)
+    pairs.push(WavePair.of(wave, wave.flattened(), dying))
   }
 
   // A swell that's in both seas has to find itself, before another of its period and heading does.
@@ -154,12 +170,13 @@ fn pair_waves(before: Sea, after: Sea) -> List<WavePair> {
   for likeness in rounds {
     for number, wave in after.waves {
       if is_placed[number] { continue }
-      is_swell = after.is_swell[number]
-      if before.find_unpaired(wave, is_swell, likeness, is_paired) is some(index) {
+      swell = after.swell_amplitudes[number]
+      if before.find_unpaired(wave, swell, likeness, is_paired) is some(index) {
         (is_paired[index], is_placed[number]) = (true, true)
-        pairs[index] = WavePair.of(before.waves[index], wave, is_swell)
+        shared = SwellPair.of(before.swell_amplitudes[index], swell)
+        pairs[index] = WavePair.of(before.waves[index], wave, shared)
       } else if likeness is :nothing_more {
-        pairs.push(WavePair.of(wave.flattened(), wave, is_swell))
+        pairs.push(WavePair.of(wave.flattened(), wave, SwellPair.of(none, swell)))
       }
     }
   }
@@ -178,12 +195,14 @@ spec fn are_longest_first(pairs: [WavePair]) -> Bool {
 fn Sea.find_unpaired(
   self,
   wave: Wave,
-  is_swell: Bool,
+  swell: F64?,
   likeness: Likeness,
   is_paired: [Bool],
 ) -> Size? {
   claim if result is some(index) {
-    index < @waves.size and @waves[index].is_like(wave) and @is_swell[index] == is_swell
+    index < @waves.size
+      and @waves[index].is_like(wave)
+      and (@swell_amplitudes[index] is none) == (swell is none)
   }
 
   margin = 2.0 * like_within * wave.wavelength
@@ -192,7 +211,9 @@ fn Sea.find_unpaired(
     other = @waves[index]
     if other.wavelength < wave.wavelength - margin { break }
     if is_paired[index] or not other.is_like(wave) { continue }
-    if likeness.holds(other, wave) and @is_swell[index] == is_swell { return index }
+    other_swell = @swell_amplitudes[index]
+    if (other_swell is none) != (swell is none) { continue }
+    if likeness.holds(wave, swell, other, other_swell) { return index }
   }
 
   none
@@ -220,7 +241,7 @@ fn Blend.sea(self, shares: Shares) -> Sea {
       shares.average(@foam_before.threshold, @foam_after.threshold),
       shares.average_by_squares(@foam_before.sea_height(), @foam_after.sea_height()),
     ),
-    is_swell: @pairs.map(pair => pair.is_swell),
+    swell_amplitudes: @pairs.map(pair => pair.swell?.amplitude(shares)),
     has_swell: @has_swell,
   }
 }

@@ -40,13 +40,13 @@ pub fn Sea.looping(
 
   chosen = choose_waves(winds, seed, options)
   rolling = swell_waves(swells)
-  Fitted { waves: fitted, swell_count } = repeat.fit_all(chosen, rolling)
+  Fitted { waves: fitted, swell_amplitudes } = repeat.fit_all(chosen, rolling)
   if fitted.is_empty() and chosen.size + rolling.size > 0 { fail LoopTooSmall {} }
-  Sea.of_waves(fitted, options, swell_count, has_swell: rolling.size > 0)
+  Sea.of_waves(fitted, options, swell_amplitudes, has_swell: rolling.size > 0)
 }
 
-// The last `swell_count` waves are those that have any swell in them.
-data Fitted { waves: List<Wave>, swell_count: Size }
+// The waves that have any swell in them come last, and each has one of `swell_amplitudes`.
+data Fitted { waves: List<Wave>, swell_amplitudes: List<F64> }
 
 // A wave that's too steep once it's fitted and merged is lowered, since it wouldn't repeat at
 // another length.
@@ -60,10 +60,11 @@ fn Loop.fit_all(self, waves: [Wave], swells: [Wave] = []) -> Fitted {
 
   // The swells go in first, so that the seed can't move their crests, but they're listed last.
   given = swells + waves
-  merged = @merge(given, swells.size)
-  listed = merged.sorted_by(one => (one.leader < swells.size, one.leader))
-  fitted = listed.map(one => one.wave.lowered_to_stand())
-  prove every one in merged {
+  var merged = @merge(given, swells.size)
+  spec unsorted = merged
+  merged.sort_by(one => one.leader + if one.leader < swells.size { given.size } else { 0 })
+  fitted = merged.map(one => one.wave.lowered_to_stand())
+  prove every one in unsorted {
     any wave in fitted {
       identical(wave, Wave { ..one.wave, amplitude: wave.amplitude })
     }
@@ -74,11 +75,16 @@ fn Loop.fit_all(self, waves: [Wave], swells: [Wave] = []) -> Fitted {
   prove @keeps_all_that_fit(waves, fitted)
   prove @keeps_all_that_fit(swells, fitted)
   prove @keeps_phases(swells, fitted)
-  Fitted { waves: fitted, swell_count: merged.count(one => one.leader < swells.size) }
+  Fitted { waves: fitted, swell_amplitudes: merged.filter_map(one => one.swell_amplitude()) }
 }
 
 // A fitted wave, and the index of the one that gave it its phase and its place in the list.
-data Merged { wave: Wave, leader: Size }
+data Merged { wave: Wave, leader: Size, from_swells: F64? }
+
+// The amplitude that it would end up with if there were no wind.
+fn Merged.swell_amplitude(self) -> F64? {
+  Wave { ..@wave, amplitude: try @from_swells }.lowered_to_stand().amplitude
+}
 
 // Waves that end up alike would stay in step forever, and might cancel out. So they become one wave
 // that has the energy of them all. Its leader is the highest swell, or the first wave if there's a
@@ -132,11 +138,14 @@ fn Loop.merge(self, waves: [Wave], swell_count: Size) -> List<Merged> {
     fitted = @fit(wave, cycles) else continue
     if edit by_cycles.get(cycles) is some(same) {
       same.wave.amplitude = same.wave.amplitude.hypot(fitted.amplitude)
-      if done < swell_count and wave.amplitude > waves[same.leader].amplitude {
+      if done >= swell_count { continue }
+      same.from_swells = same.wave.amplitude
+      if wave.amplitude > waves[same.leader].amplitude {
         (same.leader, same.wave.phase) = (done, wave.phase)
       }
     } else {
-      by_cycles[cycles] = Merged { wave: fitted, leader: done }
+      from_swells = if done < swell_count { some(wave.amplitude) } else { none }
+      by_cycles[cycles] = Merged { wave: fitted, leader: done, from_swells }
     }
   }
 

@@ -37,10 +37,10 @@ pub fn Sea.for_spacing(self, spacing: Length) -> Sea {
 
   // The longest come first, so those that are kept have the same indexes.
   waves = @waves.filter(wave => fits_spacing(wave.wavelength, spacing))
-  is_swell = copy @is_swell[..waves.size]
+  swell_amplitudes = copy @swell_amplitudes[..waves.size]
 
   // allow(slow-guard): It's one more pass over the waves.
-  Sea { ..self, waves, is_swell }
+  Sea { ..self, waves, swell_amplitudes }
 }
 
 fn Surface.trains_for(self, spacing: F64) -> [Train] {

@@ -552,7 +552,8 @@ fn Plan.weather(self) -> Weather { Weather.new(@first.sea(), @changes()) }
 data PlainSea { waves: List<PlainWave>, threshold: F64, height: F64, has_swell: Bool }
 data PlainWave { wave: Wave, is_swell: Bool }
 
-// The generated seas' swells are known by their phases, which no wind's wave has.
+// The generated seas' swells are known by their phases, which no wind's wave has. No loop fits one
+// exactly, so what a wind adds to its amplitude never decides which of several it pairs with.
 fn PlainSea.of(sea: Sea) -> PlainSea {
   PlainSea {
     waves: sea.waves.map(wave => {
