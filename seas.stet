@@ -53,12 +53,12 @@ pub type Sea {
   // These are in order, longest first. A shader can draw the same water from them.
   pub readonly waves: List<Wave>,
   foam_rule: FoamRule,
-  // These decide how a change pairs its waves. The first has the amplitude that each wave would
-  // have with no wind, or none if it's a wind's.
+  // Whether any swell went into it, even one that it has since lost. If so, the list has what
+  // `swell_amplitude` gives for each wave. Both decide how a change pairs its waves.
+  has_swell: Bool,
   swell_amplitudes: List<F64?>,
-  has_swell: Bool,  // Whether any swell went into it, even one that it has since lost.
 } where cannot_fold(waves)
-  claim @swell_amplitudes.size == @waves.size
+  claim @swell_amplitudes.size == if @has_swell { @waves.size } else { 0 }
   // Wherever the crests meet, neighboring points keep nearly a tenth of the distance between them.
   claim total_squeeze(@waves) <= 0.901
   claim every wave in @waves { wave.can_stand() }
@@ -131,9 +131,14 @@ fn Sea.of_waves(
   Sea {
     waves: with_safe_sway(marked.map(((wave, _)) => wave), options.steepness),
     foam_rule: FoamRule.new(options.foam_threshold, significant_height_of(waves)),
-    swell_amplitudes: marked.map(((_, amplitude)) => amplitude),
     has_swell,
+    swell_amplitudes: if has_swell { marked.map(((_, amplitude)) => amplitude) } else { [] },
   }
+}
+
+// The amplitude that this wave would have with no wind, or none if it's a wind's.
+fn Sea.swell_amplitude(self, index: Size) -> F64? {
+  if @has_swell { @swell_amplitudes[index] } else { none }
 }
 
 // The height that a forecast would give: from trough to crest, for the highest third of the waves.

@@ -154,7 +154,7 @@ fn pair_waves(before: Sea, after: Sea) -> List<WavePair> {
   var pairs = List<WavePair>()
   pairs.reserve(before.waves.size + after.waves.size)
   for index, wave in before.waves {
-    dying = SwellPair.of(before.swell_amplitudes[index], none)
+    dying = SwellPair.of(before.swell_amplitude(index), none)
     pairs.push(WavePair.of(wave, wave.flattened(), dying))
   }
 
@@ -170,10 +170,10 @@ fn pair_waves(before: Sea, after: Sea) -> List<WavePair> {
   for likeness in rounds {
     for number, wave in after.waves {
       if is_placed[number] { continue }
-      swell = after.swell_amplitudes[number]
+      swell = after.swell_amplitude(number)
       if before.find_unpaired(wave, swell, likeness, is_paired) is some(index) {
         (is_paired[index], is_placed[number]) = (true, true)
-        shared = SwellPair.of(before.swell_amplitudes[index], swell)
+        shared = SwellPair.of(before.swell_amplitude(index), swell)
         pairs[index] = WavePair.of(before.waves[index], wave, shared)
       } else if likeness is :nothing_more {
         pairs.push(WavePair.of(wave.flattened(), wave, SwellPair.of(none, swell)))
@@ -202,7 +202,7 @@ fn Sea.find_unpaired(
   claim if result is some(index) {
     index < @waves.size
       and @waves[index].is_like(wave)
-      and (@swell_amplitudes[index] is none) == (swell is none)
+      and (@swell_amplitude(index) is none) == (swell is none)
   }
 
   margin = 2.0 * like_within * wave.wavelength
@@ -211,7 +211,7 @@ fn Sea.find_unpaired(
     other = @waves[index]
     if other.wavelength < wave.wavelength - margin { break }
     if is_paired[index] or not other.is_like(wave) { continue }
-    other_swell = @swell_amplitudes[index]
+    other_swell = @swell_amplitude(index)
     if (other_swell is none) != (swell is none) { continue }
     if likeness.holds(wave, swell, other, other_swell) { return index }
   }
@@ -241,8 +241,12 @@ fn Blend.sea(self, shares: Shares) -> Sea {
       shares.average(@foam_before.threshold, @foam_after.threshold),
       shares.average_by_squares(@foam_before.sea_height(), @foam_after.sea_height()),
     ),
-    swell_amplitudes: @pairs.map(pair => pair.swell?.amplitude(shares)),
     has_swell: @has_swell,
+    swell_amplitudes: if @has_swell {
+      @pairs.map(pair => pair.swell?.amplitude(shares))
+    } else {
+      []
+    },
   }
 }
 

@@ -58,10 +58,12 @@ fn Loop.fit_all(self, waves: [Wave], swells: [Wave] = []) -> Fitted {
   claim (result.waves.size == 0) == every wave in waves + swells { not @has_room_for(wave) }
   claim never panics except [check_ranges]
 
-  // The swells go in first, so that the seed can't move their crests, but they're listed last.
+  // The swells go in first, so that the seed can't move their crests.
   given = swells + waves
   var merged = @merge(given, swells.size)
   spec unsorted = merged
+
+  // The waves are listed as their leaders were given, but with the swells last.
   merged.sort_by(one => one.leader + if one.leader < swells.size { given.size } else { 0 })
   fitted = merged.map(one => one.wave.lowered_to_stand())
   prove every one in unsorted {
@@ -78,7 +80,8 @@ fn Loop.fit_all(self, waves: [Wave], swells: [Wave] = []) -> Fitted {
   Fitted { waves: fitted, swell_amplitudes: merged.filter_map(one => one.swell_amplitude()) }
 }
 
-// A fitted wave, and the index of the one that gave it its phase and its place in the list.
+// A fitted wave. `leader` is the index of the one that gave it its phase and its place in the list,
+// and `from_swells` is the amplitude of its swells alone, if it has any.
 data Merged { wave: Wave, leader: Size, from_swells: F64? }
 
 // The amplitude that it would end up with if there were no wind.

@@ -37,7 +37,7 @@ pub fn Sea.for_spacing(self, spacing: Length) -> Sea {
 
   // The longest come first, so those that are kept have the same indexes.
   waves = @waves.filter(wave => fits_spacing(wave.wavelength, spacing))
-  swell_amplitudes = copy @swell_amplitudes[..waves.size]
+  swell_amplitudes = copy @swell_amplitudes.first_items(waves.size)
 
   // allow(slow-guard): It's one more pass over the waves.
   Sea { ..self, waves, swell_amplitudes }
