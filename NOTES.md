@@ -1,8 +1,7 @@
 # Notes
 
 ## Open questions about the spec
-- **What should a swell that's too steep become?** Its ranges allow one that breaks rule 8, such as 10 m every 5 s. The rule wins, and the swell is lowered to a seventh of its length, since games time things by its period. It could instead be lengthened, as a wind's wave is, or refused.
-- **What should a loop do to a swell?** Few swells repeat with just the period, heading and length that were given. Rule 3 wins, so a swell is fitted, merged or dropped like any other wave. A loop could instead be refused if it would change or drop one.
+None.
 
 ## Rules that must always hold
 These hold at every moment of a weather too. Here and below, a change's start and end are those that it really has, unless they're called given.
@@ -22,7 +21,7 @@ These hold at every moment of a weather too. Here and below, a change's start an
 ## Other rules
 - The water is deep, gravity is 9.81 m/s², and each wind has blown long enough to raise its full sea (the Pierson-Moskowitz spectrum). There's no shore, depth or fetch.
 - Steepness is reduced once the waves together could push neighboring points more than 90% of the way to each other. That counts every crest as meeting head on, whatever its direction.
-- Steepness gives way in the sideways motion alone, by one factor for every wave, so circles become upright ellipses of the same height. With the default options that begins at about 4 m/s.
+- Steepness gives way in the sideways motion alone, by one factor for every wave, so circles become upright ellipses of the same height. With the default options that begins at about 3 m/s.
 - A wind whose waves would all be shorter than `shortest_wavelength` raises none. By default, that's a wind under about 0.55 m/s.
 - A wave that a wind would raise steeper than rule 8 allows is lengthened, to just seven times its height. It takes the natural period of its new length, and keeps its height, heading and phase. The rule is about each wave, so several that meet can still be steeper together.
 - A loop starts from those lengthened waves. One that's too steep after fitting and merging is lowered to a seventh of its length. Sways, foam and the waves' order go by the waves as they end up.
