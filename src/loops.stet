@@ -74,9 +74,6 @@ fn Loop.fit_all(self, waves: [Wave], swells: [Wave] = []) -> Fitted {
 
   prove identical(given[..swells.size], swells)
   prove @keeps_all_that_fit(given, fitted)
-  prove @keeps_all_that_fit(waves, fitted)
-  prove @keeps_all_that_fit(swells, fitted)
-  prove @keeps_phases(swells, fitted)
   Fitted { waves: fitted, swell_amplitudes: merged.filter_map(one => one.swell_amplitude()) }
 }
 

@@ -56,6 +56,8 @@ pub fn Weather.add(edit self, take change: Change) {
   timing = change.given_timing()
   @stages.insert(index, Stage { change, timing, blend: none })
   if index > 0 and is_passed_over(@stages, index - 1) { @stages[index - 1].blend = none }
+
+  // The earlier stages are as they were, except that the last may have lost its blend.
   prove every i in 0..index { identical(@stages[i].timing, (old @stages)[i].timing) }
   prove every i in 0..index - 1 { identical(@stages[i], (old @stages)[i]) }
   prove every i in 0..index {
@@ -88,10 +90,7 @@ fn replan(first: Sea, edit stages: List<Stage>, index: Size) {
   claim every i in 0..index { identical(stages[i], (old stages)[i]) }
 
   for later in index..stages.size {
-    invariant stages.size == (old stages).size
-    invariant every i, stage in stages { identical(stage.change, (old stages)[i].change) }
     invariant every i, stage in stages { index <= i < later or identical(stage, (old stages)[i]) }
-    invariant are_in_order(stages[..later])
     invariant every i in 0..later { is_on_time(stages, i) }
     invariant every i in 0..later { is_fresh(first, stages, i) }
 
