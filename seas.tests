@@ -1,4 +1,7 @@
-import ./src/model { in_thirds, steep_wave }
+import ./src/samples { steep_wave, steepest_sea }
+
+// A sea of just these waves, none of which is a swell's.
+pub fn sea_of(waves: [Wave], options: Options = Options {}) -> Sea { Sea.of_waves(waves, options) }
 
 const breeze = Wind { speed: 8.0, direction: 0.5 }
 
@@ -62,7 +65,7 @@ test "a sea foams as readily as was asked for, looping or not" {
 
 test "the bounds for culling are reached where all the waves line up" {
   waves = [steep_wave(3.0, 0.0), steep_wave(10.0, 0.0), steep_wave(70.0, 0.0)]
-  whole = Sea.of_waves(in_thirds(waves), Options {})
+  whole = steepest_sea(waves)
   sea = whole.for_spacing(each(0.5, 1.0))
 
   // They all start at a crest here, and have the same period of 4 s.

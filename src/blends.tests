@@ -1,4 +1,4 @@
-import ./model { steep_wave }
+import ./samples { steep_wave }
 
 fn between(before: Sea, after: Sea, passed: Fraction) -> Sea {
   Blend.new(before, after).sea(Shares.at(passed))
@@ -8,8 +8,6 @@ fn between(before: Sea, after: Sea, passed: Fraction) -> Sea {
 fn low_wave(wavelength: F64, amplitude: F64, phase: F64 = 0.0) -> Wave {
   Wave { ..steep_wave(wavelength, 0.0, phase), amplitude, sway: amplitude }
 }
-
-fn sea_of(waves: [Wave]) -> Sea { Sea.of_waves(waves, Options {}) }
 
 test "the new sea's share eases from none to all" (step: u8) {
   u = F64(step) / 255.0

@@ -1,4 +1,4 @@
-import ./model { Trial, in_thirds, steep_wave }
+import ./samples { Shape, Trial, shaped_sea, steep_wave, steepest_sea }
 
 fn readme_surface() -> Surface {
   Sea.new([Wind { speed: 10.0 }, Wind { speed: 5.0, direction: 1.2 }], 7).at(12.5)
@@ -79,16 +79,6 @@ fn expect_drawn_edge(surface: Surface, rings: Rings) {
 
 fn few_waves(trial: Trial) -> Surface { trial.sea(Options { waves_per_wind: 6 }).at(trial.time()) }
 
-// These are as near to folding as waves can be, and are 4 to 15 spacings long, so some of them
-// fade.
-fn steepest(shapes: [(u8, u8, u8)], spacing: F64) -> Surface {
-  waves = shapes.map(((length, heading, phase)) => {
-    steep_wave(spacing * (4.0 + F64(length) / 24.0), F64(heading) / 40.0, F64(phase) / 256.0)
-  })
-
-  Sea.of_waves(in_thirds(waves), Options {}).at(0.0)
-}
-
 test "a boat floats on every triangle of every level, faded edge and seam" {
   // The centers put the holes at odd and even columns and rows.
   (center, cells) = each((vec2(0.0, 0.0), 32), (vec2(-0.6, 1.2), 36))
@@ -108,19 +98,19 @@ test "a boat floats on the rings in any weather" (trial: Trial, size: u8, shape:
   expect_drawn_heights(few_waves(trial), rings, trial.seed, 53)
 }
 
-test "a boat floats on the rings of the steepest waves" (shapes: [(u8, u8, u8); 2], pick: u8) {
+test "a boat floats on the rings of the steepest waves" (shapes: [Shape; 2], pick: u8) {
   rings = Rings { center: vec2(0.0, 0.0), spacing: 1.0, cells: 32, levels: 2 }
-  expect_drawn_heights(steepest(shapes[..1 + pick % 2], 1.0), rings, pick, 37)
+  expect_drawn_heights(shaped_sea(shapes[..1 + pick % 2]).at(0.0), rings, pick, 37)
 }
 
-test "a boat floats on rings as far as 1e14 spacings from the origin" (shape: (u8, u8, u8)) {
+test "a boat floats on rings as far as 1e14 spacings from the origin" (shape: Shape) {
   rings = Rings { center: vec2(1.0, -1.0) * (1e11 - 1.0), spacing: 1e-3, cells: 32, levels: 2 }
-  expect_drawn_heights(steepest([shape], 1e-3), rings, shape.2, 37)
+  expect_drawn_heights(shaped_sea([shape], 1e-3).at(0.0), rings, shape.2, 37)
 }
 
-test "the water ends just at the outermost edge" (shapes: [(u8, u8, u8); 2], is_alone: Bool) {
+test "the water ends just at the outermost edge" (shapes: [Shape; 2], is_alone: Bool) {
   rings = Rings { center: vec2(3.0, -1.0), spacing: 0.5, cells: 32, levels: 2 }
-  expect_drawn_edge(steepest(shapes[..2 - Int(is_alone)], 1.0), rings)
+  expect_drawn_edge(shaped_sea(shapes[..2 - Int(is_alone)]).at(0.0), rings)
 }
 
 test "there's a height just where some triangle is over the place" (trial: Trial, size: u8) {
@@ -150,8 +140,8 @@ test "any rings have an answer for any sea, place and time" (
   }
 }
 
-test "there's still a height where rounding turns triangles over" (shape: (u8, u8, u8)) {
-  surface = steepest([shape], 1e-3)
+test "there's still a height where rounding turns triangles over" (shape: Shape) {
+  surface = shaped_sea([shape], 1e-3).at(0.0)
   rings = Rings { center: vec2(1e12, -1e12), spacing: 1e-3, cells: 32, levels: 2 }
   for step in 0..20 {
     place = rings.center + vec2(-1.1e-3, 0.7e-3) * F64(step)
@@ -159,8 +149,8 @@ test "there's still a height where rounding turns triangles over" (shape: (u8, u
   }
 }
 
-test "there's no height at the other end of the world from the finest rings" (shape: (u8, u8, u8)) {
-  surface = steepest([each(shape, (0, 218, 223))], 1e-3)
+test "there's no height at the other end of the world from the finest rings" (shape: Shape) {
+  surface = shaped_sea([each(shape, (0, 218, 223))], 1e-3).at(0.0)
   rings = Rings { center: vec2(0.0, 0.0), spacing: 1e-3, cells: 32, levels: 1 }
   for turn in 0..100 {
     expect surface.height_on_rings(rings, vec2(F64(turn).cos(), F64(turn).sin()) * 1e12) is none
@@ -169,11 +159,11 @@ test "there's no height at the other end of the world from the finest rings" (sh
 
 // Real searches end long before the limit, so this and the next test are what show that it's
 // enough.
-test "no triangle is squeezed more than the search allows for" (shape: (u8, u8, u8)) {
+test "no triangle is squeezed more than the search allows for" (shape: Shape) {
   // Just past a power of two, a float's steps are at their widest for its size.
   (far, limit) = each((0.0, 0.93), (1.375e11, max_drawn_squeeze))
   rings = Rings { center: vec2(far, -far), spacing: 1.375e-3, cells: 32, levels: 2 }
-  surface = steepest([shape], rings.spacing)
+  surface = shaped_sea([shape], rings.spacing).at(0.0)
   for index in 0..200 {
     across = if index < 100 { vec2(0.1, 0.5) } else { vec2(0.9, 0.5) }
     spot = rings.spot_of(0, index % 10, index / 10 % 10).plus(across)
@@ -193,7 +183,7 @@ test "the search may take enough steps to arrive, even at the slowest" {
 // Here the search has to tell apart triangles that are all within its tolerance of the place.
 test "the search ends a hair from a vertex of the outermost edge" {
   wave = steep_wave(6.090394730982389, -3.0 * tau / 8.0, each(0.0, 0.3, 0.5382558247579724))
-  surface = Sea.of_waves(in_thirds([wave]), Options {}).at(0.0)
+  surface = steepest_sea([wave]).at(0.0)
   rings = Rings { center: vec2(17.9, -17.3), spacing: 0.7057214514526696, cells: 36, levels: 1 }
   for vertex in surface.rings(rings)[0].vertices[..37] {
     for turn in 0..100 {
@@ -206,11 +196,11 @@ test "the search ends a hair from a vertex of the outermost edge" {
 }
 
 // Their meshes wouldn't fit in any memory, so this goes by single vertices.
-test "a boat floats on the largest rings, at their seams and edge" (shape: (u8, u8, u8), at: u16) {
+test "a boat floats on the largest rings, at their seams and edge" (shape: Shape, at: u16) {
   (levels, level) = each((1, 0), (32, 0), (32, 30), (32, 31))
   rings = Rings { center: vec2(7.0, -3.0), spacing: 1e-3, cells: 65_532, levels }
   spacing = rings.spacing_at(level)
-  surface = steepest([each(shape, (157, 63, 55))], spacing)
+  surface = shaped_sea([each(shape, (157, 63, 55))], spacing).at(0.0)
   vertex = surface.ring_position(rings, level, 65_532, 65_532 - 2 * (Int(at) % 32_767))
   expect surface.height_on_rings(rings, vertex.xz()) == vertex.y
   for turn in 1..40 {

@@ -1,4 +1,5 @@
-import ./model { Trial, carried, in_thirds, steep_wave }
+import ./model { carried }
+import ./samples { Trial, steep_wave, steepest_sea }
 
 // The share of some scattered places that have any foam.
 fn foam_cover(speed: Speed, options: Options = Options {}) -> F64 {
@@ -23,8 +24,8 @@ test "less steepness doesn't mean less foam" {
 }
 
 test "a steep wave foams at its crest, and a gentle one doesn't" {
-  steep = Sea.of_waves(in_thirds([steep_wave(10.0, 0.0)]), Options {}).at(0.0)
-  gentle = Sea.of_waves([Wave { ..steep_wave(10.0, 0.0), amplitude: 0.2 }], Options {}).at(0.0)
+  steep = steepest_sea([steep_wave(10.0, 0.0)]).at(0.0)
+  gentle = sea_of([Wave { ..steep_wave(10.0, 0.0), amplitude: 0.2 }]).at(0.0)
   expect steep.above(vec2(0.0, 0.0)).foam == 1.0 and steep.above(vec2(5.0, 0.0)).foam == 0.0
   expect gentle.above(vec2(0.0, 0.0)).foam == 0.0
 }
@@ -76,6 +77,6 @@ test "foam thickens as a crest falls faster, and thins toward still water" {
     (0.0, 0.06, 0.5 * 0.24),
   )
 
-  surface = Sea.of_waves([wave], Options { foam_threshold }).at(0.0)
+  surface = sea_of([wave], Options { foam_threshold }).at(0.0)
   expect surface.follow(vec2((height / wave.amplitude).acos(), 0.0)).foam.is_near(foam, 1e-9)
 }

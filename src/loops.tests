@@ -1,4 +1,5 @@
-import ./model { Trial, is_close, steep_wave }
+import ./model { is_close }
+import ./samples { Trial, steep_wave }
 
 fn is_whole(cycles: F64) -> Bool { cycles.is_near(cycles.round(), 1e-14 * (1.0 + cycles.abs())) }
 

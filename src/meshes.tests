@@ -1,4 +1,5 @@
-import ./model { Trial, carried, facing_areas, in_thirds, is_close, steep_wave }
+import ./model { carried, facing_areas, is_close }
+import ./samples { Shape, Trial, shaped_sea, steep_wave, steepest_sea }
 
 test "a mesh has just the waves of four spacings or more" (trial: Trial, size: u8) {
   sea = trial.sea()
@@ -13,7 +14,7 @@ test "a mesh has just the waves of four spacings or more" (trial: Trial, size: u
 }
 
 test "a wave of exactly four spacings is kept, and a shorter one isn't" {
-  sea = Sea.of_waves(in_thirds([steep_wave(3.999, 0.0), steep_wave(4.0, 0.0)]), Options {})
+  sea = steepest_sea([steep_wave(3.999, 0.0), steep_wave(4.0, 0.0)])
   expect sea.for_spacing(1.0).waves == sea.waves[..3]
   mesh = sea.at(0.0).mesh(Grid { corner: vec2(0.0, 0.0), spacing: 1.0, columns: 1, rows: 1 })
   expect mesh.vertices[0].position.y == 0.8
@@ -74,12 +75,8 @@ test "the triangles cover each cell once, and face up" {
   expect Set.of(sides).size == sides.size
 }
 
-test "no triangle turns over on the steepest waves" (shapes: [(u8, u8, u8); 2], is_alone: Bool) {
-  waves = shapes.map(((length, heading, phase)) => {
-    steep_wave(4.0 + F64(length) / 16.0, F64(heading) / 40.0, F64(phase) / 256.0)
-  })
-
-  surface = Sea.of_waves(in_thirds(waves[..2 - Int(is_alone)]), Options {}).at(0.0)
+test "no triangle turns over on the steepest waves" (shapes: [Shape; 2], is_alone: Bool) {
+  surface = shaped_sea(shapes[..2 - Int(is_alone)], steps_per_spacing: 16.0).at(0.0)
   mesh = surface.mesh(Grid { corner: vec2(0.0, 0.0), spacing: 1.0, columns: 24, rows: 24 })
   expect facing_areas(mesh).all(area => area > 0.0)
 }
@@ -87,8 +84,7 @@ test "no triangle turns over on the steepest waves" (shapes: [(u8, u8, u8); 2], 
 // Past this, rounding is as wide as a squeezed cell. Rule 2 in NOTES.md names that limit.
 test "no triangle turns over as far as 1e14 spacings from the origin" (length: u8, heading: u8) {
   (far, spacing) = each((1e11, 1e-3), (1e12, 1e-2))
-  wave = steep_wave(spacing * (4.0 + F64(length) / 4.0), F64(heading) / 40.0)
-  surface = Sea.of_waves(in_thirds([wave]), Options {}).at(0.0)
+  surface = shaped_sea([(length, heading, 0)], spacing, steps_per_spacing: 4.0).at(0.0)
   mesh = surface.mesh(Grid { corner: vec2(far, -far), spacing, columns: 16, rows: 16 })
   expect facing_areas(mesh).all(area => area > 0.0)
 }

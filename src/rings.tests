@@ -1,4 +1,5 @@
-import ./model { Trial, carried, exact, facing_areas, in_thirds, is_close, open_sides, steep_wave }
+import ./model { carried, exact, facing_areas, is_close, open_sides }
+import ./samples { Shape, Trial, shaped_sea }
 
 fn small_sea(trial: Trial) -> Sea { trial.sea(Options { waves_per_wind: 9 }) }
 
@@ -106,20 +107,15 @@ test "where levels meet, they agree on normals, velocities and foam too" (trial:
 }
 
 // Waves of 4 to 8 spacings fade, and the longer ones bend the merged triangles at the edge.
-test "no triangle turns over where levels meet" (length: u8, heading: u8, phase: u8) {
-  wave = steep_wave(4.0 + F64(length) / 24.0, F64(heading) / 40.0, F64(phase) / 256.0)
-  surface = Sea.of_waves(in_thirds([wave]), Options {}).at(0.0)
+test "no triangle turns over where levels meet" (shape: Shape) {
+  surface = shaped_sea([shape]).at(0.0)
   for mesh in surface.rings(Rings { center: vec2(0.0, 0.0), spacing: 1.0, cells: 32, levels: 2 }) {
     expect facing_areas(mesh).all(area => area > 0.0)
   }
 }
 
-test "no triangle turns over where fading waves cross others" (shapes: [(u8, u8, u8); 3]) {
-  waves = shapes.map(((length, heading, phase)) => {
-    steep_wave(4.0 + F64(length) / 24.0, F64(heading) / 40.0, F64(phase) / 256.0)
-  })
-
-  surface = Sea.of_waves(in_thirds(waves), Options {}).at(0.0)
+test "no triangle turns over where fading waves cross others" (shapes: [Shape; 3]) {
+  surface = shaped_sea(shapes).at(0.0)
   meshes = surface.rings(Rings { center: vec2(0.0, 0.0), spacing: 1.0, cells: 32, levels: 2 })
   expect facing_areas(meshes[0]).all(area => area > 0.0)
 }

@@ -1,4 +1,5 @@
-import ./model { Trial, carried, in_thirds, is_close, steep_wave }
+import ./model { carried, is_close }
+import ./samples { Trial, shaped_sea, steep_wave, steepest_sea }
 
 test "the point above a place is the one that the waves carried there" (trial: Trial) {
   sea = trial.sea()
@@ -22,7 +23,7 @@ test "the slope is how fast the height changes" (trial: Trial) {
 }
 
 test "heights are right all along the steepest wave" {
-  sea = Sea.of_waves(in_thirds([steep_wave(10.0, each(0.0, 0.8))]), Options {})
+  sea = steepest_sea([steep_wave(10.0, each(0.0, 0.8))])
   surface = sea.at(0.0)
   for step in -1000..1000 {
     position = carried(sea.waves, vec2(F64(step) / 100.0, 0.0), 0.0)
@@ -31,7 +32,7 @@ test "heights are right all along the steepest wave" {
 }
 
 test "crests are narrow and troughs are wide" {
-  surface = Sea.of_waves(in_thirds([steep_wave(10.0, 0.0)]), Options {}).at(0.0)
+  surface = steepest_sea([steep_wave(10.0, 0.0)]).at(0.0)
   heights = List.filled_by(1000, step => surface.height(vec2(F64(step) / 100.0, 0.0)))
 
   // A sine wave would be above its middle for half its length. This is for 1/2 - 0.9/pi of it.
@@ -62,13 +63,15 @@ test "the search ends at the ends of every range" {
 // Real searches end long before the limit, so this and the next test are what show that it's
 // enough.
 test "each step of the search gets a tenth closer, from any guess" (shapes: [(u8, u8); 2]) {
-  waves = shapes.map(((length, heading)) => steep_wave(5.0 + F64(length), F64(heading) / 40.0))
-  sea = Sea.of_waves(in_thirds(waves[..each(1, 2)]), Options {})
+  // These are from 5 to 260 m long.
+  in_step = shapes.map(((length, heading)) => (length, heading, u8(0)))
+  sea = shaped_sea(in_step[..each(1, 2)], spacing: 1.25, steps_per_spacing: 1.25)
+  first = shaped_sea(in_step[..1]).waves[0]
   trains = sea.at(0.0).trains
 
   // All the crests meet at the origin, where Newton's method overshoots the most.
   for step in -20..=20 {
-    place = waves[0].direction * (sea.max_sway() * F64(step) / 10.0)
+    place = first.direction * (sea.max_sway() * F64(step) / 10.0)
     for offset in [vec2(0.0, 0.0), -place, vec2(0.6, -0.3) * sea.max_sway() - place] {
       guess = Guess.of(trains, place, offset)
       expect guess.improved(trains, place).miss.length() <= 0.901 * guess.miss.length() + 1e-12

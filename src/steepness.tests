@@ -1,4 +1,4 @@
-import ./model { steep_wave }
+import ./samples { steep_wave }
 
 fn squeeze_of(sea: Sea) -> F64 { sea.waves.sum(wave => tau * wave.sway / wave.wavelength) }
 

@@ -1,7 +1,8 @@
-import ./model { Trial, carried, is_close, steep_wave }
+import ./model { carried, is_close }
+import ./samples { Trial, steep_wave }
 
 test "one wave takes a point around a circle, forward at the crest" {
-  sea = Sea.of_waves([Wave { ..steep_wave(10.0, 0.0), amplitude: 0.5 }], Options {})
+  sea = sea_of([Wave { ..steep_wave(10.0, 0.0), amplitude: 0.5 }])
   rest = vec2(0.0, 0.0)
   for (time, x, y) in [(0.0, 0.0, 0.5), (1.0, 0.5, 0.0), (2.0, 0.0, -0.5), (3.0, -0.5, 0.0)] {
     expect is_close(sea.at(time).follow(rest).position, vec3(x, y, 0.0), 1e-12)

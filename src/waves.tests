@@ -1,4 +1,4 @@
-import ./model { steep_wave }
+import ./samples { steep_wave }
 
 // The proofs that making a sea never panics leave out just this check.
 test "waves are in range at the ends of every range" (seed: Int) {

@@ -1,4 +1,5 @@
-import ./model { Conditions, carried, facing_areas, in_thirds, is_close, open_sides, steep_wave }
+import ./model { carried, facing_areas, is_close, open_sides }
+import ./samples { Conditions, Shape, shaped_sea }
 
 const place = vec2(20.0, 5.0)
 const origin = vec2(0.0, 0.0)
@@ -530,8 +531,7 @@ fn Pick.sea(self) -> Sea {
     :thinned => sea.for_spacing(2.0)
     :upright =>
       Sea.new(winds, seed, Options { ..options, steepness: 0.1, foam_threshold: 0.05 }, swells)
-    :doubled =>
-      Sea.of_waves(sea.waves + sea.waves.map(wave => Wave { ..wave, phase: 0.3 }), options)
+    :doubled => sea_of(sea.waves + sea.waves.map(wave => Wave { ..wave, phase: 0.3 }), options)
     :calm => calm()
   }
 }
@@ -845,15 +845,11 @@ test "no wave becomes a spike, and together they never fold" (plan: Plan) {
 }
 
 test "boats float on whole rings as the steepest seas cut each other short" (
-  shapes: [(u8, u8, u8); 3],
+  shapes: [Shape; 3],
   moment: u8,
 ) {
   set_time_limit(120s)
-  [a, b, c] = shapes.map(((length, heading, phase)) => {
-    wave = steep_wave(4.0 + F64(length) / 24.0, F64(heading) / 40.0, F64(phase) / 256.0)
-    Sea.of_waves(in_thirds([wave]), Options {})
-  }) else panic("it has 3 seas")
-
+  [a, b, c] = shapes.map(shape => shaped_sea([shape])) else panic("it has 3 seas")
   changes = [
     Change { sea: b, start: 0.0, duration: 200.0 },
     Change { sea: c, start: 100.0, duration: 160.0 },
