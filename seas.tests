@@ -3,23 +3,23 @@ import ./src/samples { steep_wave, steepest_sea }
 // A sea of just these waves, none of which is a swell's.
 pub fn sea_of(waves: [Wave], options: Options = Options {}) -> Sea { Sea.of_waves(waves, options) }
 
-const breeze = Wind { speed: 8.0, direction: 0.5 }
+const fresh_wind = Wind { speed: 8.0, direction: 0.5 }
 
 test "the seed decides the sea" (seed: i32) {
-  expect Sea.new([breeze], seed).waves == Sea.new([breeze], seed).waves
-  expect Sea.new([breeze], seed).waves != Sea.new([breeze], Int(seed) + 1).waves
+  expect Sea.new([fresh_wind], seed).waves == Sea.new([fresh_wind], seed).waves
+  expect Sea.new([fresh_wind], seed).waves != Sea.new([fresh_wind], Int(seed) + 1).waves
 }
 
 test "a second wind adds its own waves, and leaves the first one's" {
-  alone = Sea.new([breeze], 1)
-  both = Sea.new([breeze, breeze], 1)
+  alone = Sea.new([fresh_wind], 1)
+  both = Sea.new([fresh_wind, fresh_wind], 1)
   expect Set.of(both.waves.map(wave => wave.phase.bits())).size == 96
   expect alone.waves.all(wave => both.waves.any(other => Wave { ..other, sway: wave.sway } == wave))
   expect (both.significant_height() / alone.significant_height()).powi(2).is_near(2.0, 1e-9)
 }
 
 test "waves are listed longest first" {
-  waves = Sea.new([breeze, Wind { speed: 15.0 }], 1).waves
+  waves = Sea.new([fresh_wind, Wind { speed: 15.0 }], 1).waves
   for i in 1..waves.size { expect waves[i - 1].wavelength >= waves[i].wavelength }
 }
 
@@ -31,9 +31,9 @@ test "with no wind, the sea is flat" {
 // The loop is large enough to keep every wave, at very nearly its own length.
 fn made_each_way(options: Options) -> Sea {
   if each(false, true) {
-    Sea.looping([breeze], 1, Loop { size: 1e7, period: 1e5 }, options)
+    Sea.looping([fresh_wind], 1, Loop { size: 1e7, period: 1e5 }, options)
   } else {
-    Sea.new([breeze], 1, options)
+    Sea.new([fresh_wind], 1, options)
   }
 }
 
@@ -77,7 +77,7 @@ test "the bounds for culling are reached where all the waves line up" {
 // Players and saved games share only a seed, so a change to these numbers is a change to their
 // seas.
 test "a seed's sea doesn't drift between machines or versions" {
-  point = Sea.new([breeze], 7).at(12.5).above(vec2(30.0, -4.0))
+  point = Sea.new([fresh_wind], 7).at(12.5).above(vec2(30.0, -4.0))
   expect point.position.y == 0.3637787593269938
 }
 
@@ -106,7 +106,7 @@ const mixed_winds: List<Wind> = [
   Wind { speed: 14.0, direction: -2.0, spread: 0.4 },
   Wind { speed: 0.0 },
   Wind { speed: 6.0, direction: 7.0 },
-  breeze,
+  fresh_wind,
 ]
 
 const unusual = Options {
@@ -147,5 +147,6 @@ test "the points and meshes of a sea don't drift" {
 }
 
 test "a seed's high bits count too" {
-  expect Sea.new([breeze], 7).waves != Sea.new([breeze], 7 + (1 << each(31, 32, 53, 62))).waves
+  expect Sea.new([fresh_wind], 7).waves
+    != Sea.new([fresh_wind], 7 + (1 << each(31, 32, 53, 62))).waves
 }

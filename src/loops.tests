@@ -1,5 +1,5 @@
 import ./model { is_close }
-import ./samples { Trial, steep_wave }
+import ./samples { Trial, roller, steep_wave }
 
 fn is_whole(cycles: F64) -> Bool { cycles.is_near(cycles.round(), 1e-14 * (1.0 + cycles.abs())) }
 
@@ -117,16 +117,16 @@ test "a loop starts from the lengthened waves" {
   expect steepest_in(Loop { size: 4.0, period: 8.0 }) fails LoopTooSmall {}
 }
 
-const roller = Swell { height: 2.0, period: 10.0, phase: 0.25 }
+const late_roller = Swell { ..roller, phase: 0.25 }
 
 test "a swell that already repeats is the same in a loop" {
-  [free] = Sea.new([], 1, swells: [roller]).waves else panic("it has 1 wave")
+  [free] = Sea.new([], 1, swells: [late_roller]).waves else panic("it has 1 wave")
   repeat = Loop { size: 2.0 * free.wavelength, period: 30.0 }
-  expect Sea.looping([], 1, repeat, swells: [roller]).waves == [free]
+  expect Sea.looping([], 1, repeat, swells: [late_roller]).waves == [free]
 }
 
 test "any other swell is fitted like a wind's wave" {
-  sea = Sea.looping([], 1, Loop { size: 200.0, period: 60.0 }, swells: [roller])
+  sea = Sea.looping([], 1, Loop { size: 200.0, period: 60.0 }, swells: [late_roller])
   [wave] = sea.waves else panic("it has 1 wave")
   expect wave.wavelength == 200.0 and wave.period == 12.0
   expect wave.amplitude == 1.0 and wave.phase == 0.25
@@ -135,23 +135,23 @@ test "any other swell is fitted like a wind's wave" {
 test "a swell that doesn't fit is left out, and the loop is refused if nothing else does" {
   repeat = each(Loop { size: 70.0, period: 60.0 }, Loop { size: 156.0, period: 4.0 })
   winds = [Wind { speed: 5.0 }]
-  expect Sea.looping(winds, 1, repeat, swells: [roller]).waves
+  expect Sea.looping(winds, 1, repeat, swells: [late_roller]).waves
     == Sea.looping(winds, 1, repeat).waves
-  expect Sea.looping([], 1, repeat, swells: [roller]) fails LoopTooSmall {}
-  expect Sea.looping([], 1, repeat, swells: [Swell { ..roller, height: 0.0 }]).waves.is_empty()
+  expect Sea.looping([], 1, repeat, swells: [late_roller]) fails LoopTooSmall {}
+  expect Sea.looping([], 1, repeat, swells: [Swell { ..late_roller, height: 0.0 }]).waves.is_empty()
 }
 
 test "a loop isn't refused if only a swell fits" {
   (winds, options) = ([Wind { speed: 30.0 }], Options { shortest_wavelength: 500.0 })
   repeat = Loop { size: 156.0, period: 30.0 }
   expect Sea.looping(winds, 1, repeat, options) fails LoopTooSmall {}
-  expect Sea.looping(winds, 1, repeat, options, [roller]).waves.size == 1
+  expect Sea.looping(winds, 1, repeat, options, [late_roller]).waves.size == 1
 }
 
 test "a swell keeps its crests whatever the seed, when a wind's waves merge with it" (seed: Int) {
   (winds, repeat) = ([Wind { speed: 12.0, spread: 0.0 }], Loop { size: 200.0, period: 30.0 })
   alone = Sea.looping(winds, seed, repeat).waves
-  waves = Sea.looping(winds, seed, repeat, swells: [roller]).waves
+  waves = Sea.looping(winds, seed, repeat, swells: [late_roller]).waves
   expect waves.size == alone.size
     and waves[0].amplitude.is_near(alone[0].amplitude.hypot(1.0), 1e-12)
   expect waves[0].direction == vec2(1.0, 0.0) and waves[0].wavelength == 200.0
@@ -159,18 +159,17 @@ test "a swell keeps its crests whatever the seed, when a wind's waves merge with
 }
 
 test "swells that end up alike are merged, with the phase of the highest" {
-  swells = [Swell { ..roller, height: 6.0 }, Swell { height: 8.0, period: 11.0, phase: 0.75 }]
+  swells = [Swell { ..late_roller, height: 6.0 }, Swell { height: 8.0, period: 11.0, phase: 0.75 }]
   sea = Sea.looping([], 1, Loop { size: 200.0, period: 30.0 }, swells: swells)
   expect sea.waves.map(wave => (wave.amplitude, wave.phase)) == [(5.0, 0.75)]
 }
 
 test "a slight swell doesn't take over a large one's crests, but an equal one that's first does" {
-  large = Swell { height: 2.0, period: 10.0 }
   slight = Swell { height: 0.1, period: 12.0, phase: 0.5 }
   (swells, amplitude, phase) = each(
-    ([slight, large], 1.001249, 0.0),
-    ([large, slight], 1.001249, 0.0),
-    ([Swell { ..slight, height: 2.0, phase: 0.25 }, large], 1.414214, 0.25),
+    ([slight, roller], 1.001249, 0.0),
+    ([roller, slight], 1.001249, 0.0),
+    ([Swell { ..slight, height: 2.0, phase: 0.25 }, roller], 1.414214, 0.25),
   )
 
   sea = Sea.looping([], 1, Loop { size: 156.131, period: 60.0 }, swells: swells)
@@ -212,7 +211,7 @@ test "merged swells have their total energy, and the phase and place of the high
 test "a loop lists swells after the winds' waves of their length, as they were given" {
   // The first wind's longest wave merges with the second swell, and so is listed as that swell.
   winds = [0.0, tau / 2.0].map(direction => Wind { speed: 12.0, direction, spread: 0.0 })
-  swells = [tau / 4.0, 0.0, -tau / 4.0].map(direction => Swell { ..roller, direction })
+  swells = [tau / 4.0, 0.0, -tau / 4.0].map(direction => Swell { ..late_roller, direction })
   waves = Sea.looping(winds, 1, Loop { size: 200.0, period: 30.0 }, swells: swells).waves
   expect waves.filter(wave => wave.wavelength == 200.0).map(wave => wave.direction)
     == [vec2(-1.0, 0.0), vec2(0.0, 1.0), vec2(1.0, 0.0), vec2(0.0, -1.0)]

@@ -1,6 +1,36 @@
-// The waves and seas that the tests share.
+// The places, waves and seas that the tests share.
 import vectors { Vec2, vec2 }
-import ../seas { Loop, Options, Sea, Swell, Wave, Wind, sea_of }
+import ../seas { Change, Loop, Options, Sea, Speed, Swell, Wave, Weather, Wind, sea_of }
+
+pub const origin = vec2(0.0, 0.0)
+
+// Heights and velocities are taken here, unless a test says otherwise.
+pub const place = vec2(20.0, 5.0)
+
+pub const roller = Swell { height: 2.0, period: 10.0 }
+
+pub fn windless(swells: [Swell], options: Options = Options {}) -> Sea {
+  Sea.new([], 1, options, swells)
+}
+
+pub fn open_roller(direction: F64) -> Sea { windless([Swell { ..roller, direction }]) }
+
+// Each of these is a roller with a heading of its own.
+pub fn numbered_sea(number: Int) -> Sea { open_roller(0.01 * F64(number)) }
+
+pub fn calm() -> Sea { Sea.new([], 1) }
+pub fn breeze() -> Sea { Sea.new([Wind { speed: 5.0 }], 1) }
+
+pub fn tiled(speed: Speed) -> Sea {
+  Sea.looping([Wind { speed }], 7, Loop { size: 200.0, period: 30.0 })
+}
+
+pub fn to_gale(options: Options = Options {}) -> Change {
+  sea = Sea.new([Wind { speed: 15.0, direction: 1.2 }], 2, options)
+  Change { sea, start: 100.0, duration: 60.0 }
+}
+
+pub fn rising() -> Weather { Weather.new(breeze(), [to_gale()]) }
 
 pub type Conditions = ripples | fresh | crossing | storm | rollers | surf
 

@@ -1,15 +1,5 @@
-const roller = Swell { height: 2.0, period: 10.0 }
-const place = vec2(20.0, 5.0)
-const origin = vec2(0.0, 0.0)
-
-fn windless(swells: [Swell], options: Options = Options {}) -> Sea {
-  Sea.new([], 1, options, swells)
-}
-
-fn has_velocity(surface: Surface, expected: Vec3<F64>) -> Bool {
-  error = surface.above(place).velocity - expected
-  [error.x, error.y, error.z].all(part => part.abs() <= 5e-5)
-}
+import ./checks { has_velocity }
+import ./samples { origin, place, roller, windless }
 
 test "a lone swell is one wave, whatever the seed" {
   sea = Sea.new([], 1, swells: [roller])

@@ -1,24 +1,8 @@
+import ./checks { expect_water, has_velocity, height_at }
 import ./model { carried, facing_areas, is_close, open_sides }
-import ./samples { Conditions, Shape, shaped_sea }
-
-const place = vec2(20.0, 5.0)
-const origin = vec2(0.0, 0.0)
-
-fn calm() -> Sea { Sea.new([], 1) }
-fn breeze() -> Sea { Sea.new([Wind { speed: 5.0 }], 1) }
-
-fn to_gale(options: Options = Options {}) -> Change {
-  sea = Sea.new([Wind { speed: 15.0, direction: 1.2 }], 2, options)
-  Change { sea, start: 100.0, duration: 60.0 }
-}
-
-fn rising() -> Weather { Weather.new(breeze(), [to_gale()]) }
-
-fn height_at(weather: Weather, time: F64) -> F64 { weather.at(time).height(place) }
-
-fn has_velocity(surface: Surface, expected: Vec3<F64>, over: Place = place) -> Bool {
-  error = surface.above(over).velocity - expected
-  [error.x, error.y, error.z].all(part => part.abs() <= 5e-5)
+import ./samples {
+  Conditions, Shape, breeze, calm, numbered_sea, open_roller, origin, place, rising, roller,
+  shaped_sea, tiled, to_gale, windless,
 }
 
 test "the rising weather is the breeze until its start, and the gale from its end" {
@@ -83,8 +67,6 @@ test "a sea that changes to itself is as it would be with no change" {
   expect height_at(weather, 130.0).is_near(-0.797782, 5e-7)
 }
 
-const roller = Swell { height: 2.0, period: 10.0 }
-
 test "a swell that's in both seas rolls on through a change" {
   first = Sea.new([Wind { speed: 5.0 }], 1, swells: [roller])
   gale = Sea.new([Wind { speed: 15.0, direction: 1.2 }], 2, swells: [roller])
@@ -111,7 +93,7 @@ test "a swell rolls on beside others like it, however changes cut each other sho
   seas = others.map(((shapes, position)) => {
     var swells = lookalikes(shapes)
     swells.insert(Int(position) % (swells.size + 1), swell)
-    Sea.new([], 1, swells: swells)
+    windless(swells)
   })
 
   changes = [1, 2, 3].map(i => Change { sea: seas[i], start: F64(i), duration: 2.0 })
@@ -124,10 +106,10 @@ test "a swell rolls on beside others like it, however changes cut each other sho
 }
 
 test "a swell that's still growing when its change is cut short keeps its crests" {
-  both = Sea.new([], 1, swells: [Swell { ..roller, phase: 0.25 }, roller])
+  both = windless([Swell { ..roller, phase: 0.25 }, roller])
   weather = Weather.new(calm(), [
     Change { sea: both, start: 0.0, duration: 2.0 },
-    Change { sea: Sea.new([], 1, swells: [roller]), start: 1.0, duration: 2.0 },
+    Change { sea: windless([roller]), start: 1.0, duration: 2.0 },
   ])
 
   [dying, growing] = weather.sea_at(2.0).waves else panic("it has 2 waves")
@@ -169,8 +151,8 @@ test "a loop's swell finds itself among others like it, whether or not a wind ha
   three = [Swell { ..roller, height: 1.0 }, Swell { ..roller, phase: 0.25 }, roller]
   two = [Swell { ..roller, phase: 0.5 }, Swell { ..roller, phase: 0.75 }]
   weather = Weather.new(first, [
-    Change { sea: Sea.new([], 1, swells: three), start: 0.0, duration: 2.0 },
-    Change { sea: Sea.new([], 1, swells: two), start: 1.0, duration: 2.0 },
+    Change { sea: windless(three), start: 0.0, duration: 2.0 },
+    Change { sea: windless(two), start: 1.0, duration: 2.0 },
   ])
 
   waves = weather.sea_at(2.0).waves.filter(wave => wave.period == 10.0 and wave.direction.x == 1.0)
@@ -247,8 +229,6 @@ fn expect_windless_crests(picks: [Rolling], seed: Int) {
   }
 }
 
-fn open_roller(direction: F64) -> Sea { Sea.new([], 1, swells: [Swell { ..roller, direction }]) }
-
 fn looping_roller(direction: F64, size: Length) -> Sea {
   Sea.looping([], 1, Loop { size, period: 60.0 }, swells: [Swell { ..roller, direction }])
 }
@@ -277,13 +257,13 @@ test "a swell keeps its height, in whichever way each sea comes by it" (
     direction: z.atan2(x),
   }
 
-  [free] = Sea.new([], 1, swells: [swell]).waves else panic("it has 1 wave")
+  [free] = windless([swell]).waves else panic("it has 1 wave")
 
   // Each sea adds whole turns to its direction, and is open or has a loop that it fits exactly.
   seas = ways.map(way => {
     turned = Swell { ..swell, direction: swell.direction + tau * F64(Int(way) % 5 - 2) }
     tiles = F64(way / 5 % 8)
-    if tiles == 0.0 { return Sea.new([], 1, swells: [turned]) }
+    if tiles == 0.0 { return windless([turned]) }
     repeat = Loop { size: tiles * x.hypot(z) * free.wavelength, period: tiles * swell.period }
     Sea.looping([], 1, repeat, swells: [turned])
   })
@@ -300,10 +280,6 @@ test "a swell keeps its height, in whichever way each sea comes by it" (
 test "a swell that's turned by a billionth of a radian is another wave" {
   weather = Weather.new(open_roller(0.0), [Change { ..to_gale(), sea: open_roller(1e-9) }])
   expect_water(weather, 130.0, 2, 1.414214, origin)
-}
-
-fn tiled(speed: Speed) -> Sea {
-  Sea.looping([Wind { speed }], 7, Loop { size: 200.0, period: 30.0 })
 }
 
 fn rising_tiles() -> Weather {
@@ -362,11 +338,6 @@ fn turning(sea_toward: fn(F64) -> Sea) -> Weather {
   })
 
   Weather.new(sea_toward(0.0), changes)
-}
-
-fn expect_water(weather: Weather, time: F64, wave_count: Size, height: F64, over: Place = place) {
-  expect weather.at(time).height(over).is_near(height, 5e-7)
-  expect weather.sea_at(time).waves.size == wave_count
 }
 
 test "a swell that's turned a little at a time doesn't build up" {
@@ -676,9 +647,6 @@ test "a weather's seas are those of the plain rules" (plan: Plan) {
   (weather, first, changes) = (plan.weather(), plan.first.sea(), plan.changes())
   for time in plan_times { expect_plain_sea(weather, first, changes, time) }
 }
-
-// Each of these is a 2 m roller, and has a heading of its own.
-fn numbered_sea(number: Int) -> Sea { open_roller(0.01 * F64(number)) }
 
 // Up to 40 changes in 40 s, in no order, each to a sea of its own.
 fn crowded_changes(seed: Int) -> List<Change> {
