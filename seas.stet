@@ -20,6 +20,7 @@ part src/rings
 part src/spots
 part src/floating
 part src/blends
+part src/pairing
 part src/weather
 part src/timing
 part proofs/steepness

@@ -1,8 +1,7 @@
-import ./checks { expect_water, has_velocity, height_at }
+import ./checks { has_velocity, height_at }
 import ./model { carried, facing_areas, is_close, open_sides }
 import ./samples {
-  Conditions, Shape, breeze, calm, numbered_sea, open_roller, origin, place, rising, roller,
-  shaped_sea, tiled, to_gale, windless,
+  Conditions, Shape, breeze, calm, numbered_sea, place, rising, shaped_sea, tiled, to_gale,
 }
 
 test "the rising weather is the breeze until its start, and the gale from its end" {
@@ -67,221 +66,6 @@ test "a sea that changes to itself is as it would be with no change" {
   expect height_at(weather, 130.0).is_near(-0.797782, 5e-7)
 }
 
-test "a swell that's in both seas rolls on through a change" {
-  first = Sea.new([Wind { speed: 5.0 }], 1, swells: [roller])
-  gale = Sea.new([Wind { speed: 15.0, direction: 1.2 }], 2, swells: [roller])
-  weather = Weather.new(first, [Change { ..to_gale(), sea: gale }])
-  sea = weather.sea_at(130.0)
-  [wave] = sea.waves.filter(wave => wave.period == 10.0) else panic("it has one such wave")
-  expect sea.waves.size == 97 and wave.amplitude == 1.0 and wave.sway.is_near(0.711648, 5e-7)
-  expect sea.significant_height().is_near(4.424889, 5e-7)
-  expect height_at(weather, 130.0).is_near(1.588138, 5e-7)
-  expect has_velocity(weather.at(130.0), vec3(0.4745, 0.5827, 0.1327))
-}
-
-// These all have the roller's period and heading, and are lower than it.
-fn lookalikes(shapes: [(u8, u8)]) -> List<Swell> {
-  shapes.first_items(3).map(((height, phase)) => {
-    Swell { ..roller, height: F64(height % 4) / 2.0, phase: F64(phase % 5) / 4.0 }
-  })
-}
-
-test "a swell rolls on beside others like it, however changes cut each other short" (
-  others: [(List<(u8, u8)>, u8); 4],
-) {
-  swell = Swell { ..roller, phase: each(0.25, 1.0) }
-  seas = others.map(((shapes, position)) => {
-    var swells = lookalikes(shapes)
-    swells.insert(Int(position) % (swells.size + 1), swell)
-    windless(swells)
-  })
-
-  changes = [1, 2, 3].map(i => Change { sea: seas[i], start: F64(i), duration: 2.0 })
-  weather = Weather.new(seas[0], changes)
-  for time in [1.5, 2.5, 3.5, 4.5] {
-    expect weather.sea_at(time).waves.any(wave => {
-      wave.amplitude == 1.0 and wave.phase == swell.phase.floor_mod(1.0)
-    })
-  }
-}
-
-test "a swell that's still growing when its change is cut short keeps its crests" {
-  both = windless([Swell { ..roller, phase: 0.25 }, roller])
-  weather = Weather.new(calm(), [
-    Change { sea: both, start: 0.0, duration: 2.0 },
-    Change { sea: windless([roller]), start: 1.0, duration: 2.0 },
-  ])
-
-  [dying, growing] = weather.sea_at(2.0).waves else panic("it has 2 waves")
-  expect dying.phase == 0.25 and dying.amplitude.is_near(0.5, 1e-15)
-  expect growing.phase == 0.0 and growing.amplitude.powi(2).is_near(0.75, 1e-15)
-}
-
-test "a swell rolls on between looping seas whose winds merge with it" (seeds: (Int, Int)) {
-  [first, sea] = [(12.0, seeds.0), (20.0, seeds.1)].map(((speed, seed)) => {
-    repeat = Loop { size: 200.0, period: 30.0 }
-    Sea.looping([Wind { speed, spread: 0.0 }], seed, repeat, swells: [roller])
-  }) else panic("it has 2 seas")
-
-  waves = Weather.new(first, [Change { ..to_gale(), sea }]).sea_at(130.0).waves
-  [wave] = waves.filter(wave => wave.wavelength == 200.0) else panic("it has one such wave")
-  expect wave.phase == 0.0 and wave.period == 10.0 and wave.amplitude >= 1.0
-}
-
-test "a swell keeps its crests as it rolls into or out of a looping sea" {
-  (winds, repeat) = ([Wind { speed: 10.0 }], Loop { size: 200.0, period: 30.0 })
-  plain = Sea.looping(winds, 4, repeat)
-  rolling = Sea.looping(winds, 4, repeat, swells: [roller])
-  (first, sea) = each((plain, rolling), (rolling, plain))
-  weather = Weather.new(first, [Change { ..to_gale(), sea }])
-  expect_water(weather, 130.0, 47, 0.793375, origin)
-
-  [wind, swell] = weather.sea_at(130.0).waves
-      .filter(wave => wave.wavelength == 200.0 and wave.direction == vec2(1.0, 0.0))
-      .sorted_by(wave => wave.amplitude)
-    else panic("it has two such waves")
-  expect wind.amplitude.is_near(0.105510, 5e-7) and wind.phase.is_near(0.425989, 5e-7)
-  expect swell.amplitude.is_near(0.714935, 5e-7) and swell.phase == 0.0
-}
-
-// With seed 0 none of this wind's waves merges with the roller, and with seed 1 some do.
-test "a loop's swell finds itself among others like it, whether or not a wind has raised it" {
-  repeat = Loop { size: open_roller(0.0).waves[0].wavelength, period: 30.0 }
-  first = Sea.looping([Wind { speed: 8.5 }], each(0, 1), repeat, swells: [roller])
-  three = [Swell { ..roller, height: 1.0 }, Swell { ..roller, phase: 0.25 }, roller]
-  two = [Swell { ..roller, phase: 0.5 }, Swell { ..roller, phase: 0.75 }]
-  weather = Weather.new(first, [
-    Change { sea: windless(three), start: 0.0, duration: 2.0 },
-    Change { sea: windless(two), start: 1.0, duration: 2.0 },
-  ])
-
-  waves = weather.sea_at(2.0).waves.filter(wave => wave.period == 10.0 and wave.direction.x == 1.0)
-  expect waves.map(wave => wave.phase) == [0.25, 0.875, 0.25]
-}
-
-// A sea with any of these swells. Its loop fits all but one of them exactly, and a wind's waves are
-// likely to match them there.
-data Rolling { has_swell: [Bool; 5], is_open: Bool, is_thinned: Bool }
-
-// A loop has fewer, since a swell's amplitude is no longer its own once others merge with it.
-fn Rolling.drawn(edit rng: random.Rng) -> Rolling {
-  is_open = rng.below(3) > 0
-  var has_swell = [false; 5]
-  for edit has in has_swell { has = (rng.below(4) > 0) == is_open }
-  Rolling { has_swell, is_open, is_thinned: rng.below(3) == 0 }
-}
-
-const some_swells: List<Swell> = [
-  Swell { ..roller, height: 1.0 },
-  Swell { ..roller, height: 1.5, phase: 0.25 },
-  Swell { ..roller, period: 7.0 },
-  roller,
-  Swell { ..roller, height: 0.5, phase: 0.625 },
-]
-
-fn Rolling.sea(self, winds: [Wind], seed: Int) -> Sea {
-  var swells = List<Swell>()
-  for i, swell in some_swells {
-    if @has_swell[i] { swells.push(swell) }
-  }
-
-  options = Options { waves_per_wind: 10 }
-  sea = if @is_open {
-    Sea.new(winds, seed, options, swells)
-  } else {
-    repeat = Loop { size: open_roller(0.0).waves[0].wavelength, period: 30.0 }
-    Sea.looping(winds, seed, repeat, options, swells)
-  }
-
-  if @is_thinned { sea.for_spacing(20.0) } else { sea }
-}
-
-// It begins with the sea of another weather's moment, and its second change cuts the first short.
-fn rolling_weather(picks: [Rolling], winds: [Wind], seed: Int) -> Weather {
-  changes = List.filled_by(4, i => {
-    Change { sea: picks[i].sea(winds, seed +% i), start: F64(i), duration: 2.0 }
-  })
-
-  Weather.new(Weather.new(changes[0].sea, changes[1..2]).sea_at(2.0), changes[2..])
-}
-
-test "the swells' crests are those that they'd have with no wind" (picks: [Rolling; 4], seed: Int) {
-  expect_windless_crests(picks, seed)
-}
-
-// Few weathers have a pairing that a swell's amplitude decides, so this tries many.
-test "no wind moves a swell's crests in a thousand weathers" {
-  var rng = random.new(1)
-  for seed in 0..1000 {
-    expect_windless_crests(List.filled_by(4, _ => Rolling.drawn(edit rng)), seed)
-  }
-}
-
-fn expect_windless_crests(picks: [Rolling], seed: Int) {
-  windless = rolling_weather(picks, [], 0)
-  weather = rolling_weather(picks, [Wind { speed: 12.0, spread: 0.0 }], seed)
-  for time in [2.0, 2.5, 3.5, 4.5, 5.0] {
-    for swell in windless.sea_at(time).waves {
-      expect weather.sea_at(time).waves.any(wave => {
-        Wave { ..wave, amplitude: swell.amplitude, sway: swell.sway } == swell
-      })
-    }
-  }
-}
-
-fn looping_roller(direction: F64, size: Length) -> Sea {
-  Sea.looping([], 1, Loop { size, period: 60.0 }, swells: [Swell { ..roller, direction }])
-}
-
-test "a swell is one wave, though its two seas round it differently" {
-  across = open_roller(tau / 4.0)
-  (first, sea) = each(
-    (across, looping_roller(tau / 4.0, 2.0 * across.waves[0].wavelength)),
-    (looping_roller(tau / 8.0, 200.0), looping_roller(tau / 8.0, 600.0)),
-    (open_roller(tau / 2.0), open_roller(-tau / 2.0)),
-    (open_roller(0.0), open_roller(tau)),
-  )
-
-  expect_water(Weather.new(first, [Change { ..to_gale(), sea }]), 130.0, 1, 1.0, origin)
-}
-
-test "a swell keeps its height, in whichever way each sea comes by it" (
-  across: (i8, i8),
-  tenths: u8,
-  ways: [u8; 3],
-) {
-  (x, z) = (F64(1 + across.0.abs() % 5), F64(across.1 % 5))
-  swell = Swell {
-    height: each(1.0, 100.0),
-    period: 4.0 + F64(tenths) / 10.0,
-    direction: z.atan2(x),
-  }
-
-  [free] = windless([swell]).waves else panic("it has 1 wave")
-
-  // Each sea adds whole turns to its direction, and is open or has a loop that it fits exactly.
-  seas = ways.map(way => {
-    turned = Swell { ..swell, direction: swell.direction + tau * F64(Int(way) % 5 - 2) }
-    tiles = F64(way / 5 % 8)
-    if tiles == 0.0 { return windless([turned]) }
-    repeat = Loop { size: tiles * x.hypot(z) * free.wavelength, period: tiles * swell.period }
-    Sea.looping([], 1, repeat, swells: [turned])
-  })
-
-  changes = [1, 2].map(i => Change { sea: seas[i], start: F64(i), duration: 2.0 })
-  weather = Weather.new(seas[0], changes)
-  for time in [1.5, 2.5, 3.5] {
-    waves = weather.sea_at(time).waves
-    expect waves.size == 1
-    expect is_close(carried(waves, place, time), carried([free], place, time), 1e-9)
-  }
-}
-
-test "a swell that's turned by a billionth of a radian is another wave" {
-  weather = Weather.new(open_roller(0.0), [Change { ..to_gale(), sea: open_roller(1e-9) }])
-  expect_water(weather, 130.0, 2, 1.414214, origin)
-}
-
 fn rising_tiles() -> Weather {
   Weather.new(tiled(15.0), [Change { ..to_gale(), sea: tiled(20.0) }])
 }
@@ -305,148 +89,6 @@ test "a change between looping seas has no seam" {
   (surface, over) = (rising_tiles().at(130.0), each(place, vec2(220.0, -195.0)))
   expect surface.height(over).is_near(0.630929, 5e-7)
   expect has_velocity(surface, vec3(0.0658, 1.4352, 0.5566), over)
-}
-
-// The rising weather, cut short by a calm, with its changes given and added in each order.
-fn calmed_each_way() -> Weather {
-  to_calm = Change { sea: calm(), start: 130.0, duration: 20.0 }
-  changes = each([to_gale(), to_calm], [to_calm, to_gale()])
-  given = each(0, 1, 2)
-  var weather = Weather.new(breeze(), changes[..given])
-  for change in changes[given..] { weather.add(change) }
-
-  weather
-}
-
-test "a change that starts during another cuts it short for good" {
-  weather = calmed_each_way()
-  for time in [115.0, 130.0] {
-    expect weather.sea_at(time) == rising().sea_at(time)
-    expect height_at(weather, time) == height_at(rising(), time)
-  }
-
-  expect has_velocity(weather.at(130.0), vec3(0.2327, -0.0148, 0.1276))
-  expect weather.sea_at(140.0).significant_height().is_near(2.406205, 5e-7)
-  expect height_at(weather, 140.0).is_near(0.958089, 5e-7)
-  for time in [150.0, 155.0, 170.0] { expect weather.sea_at(time).waves.is_empty() }
-}
-
-// A game turns its sea by 0.01 every 2 s, with changes of 10 s.
-fn turning(sea_toward: fn(F64) -> Sea) -> Weather {
-  changes = List.filled_by(30, i => {
-    Change { sea: sea_toward(0.01 * F64(i + 1)), start: 2.0 * F64(i), duration: 10.0 }
-  })
-
-  Weather.new(sea_toward(0.0), changes)
-}
-
-test "a swell that's turned a little at a time doesn't build up" {
-  weather = turning(open_roller)
-  expect_water(weather, 60.0, 1, 1.0, origin)
-  expect_water(weather, 5.0, 3, -1.511945, origin)
-  expect_water(weather, 12.0, 1, 0.271964, origin)
-  expect_water(weather, 55.0, 3, -1.563607, origin)
-  expect_water(weather, 65.0, 2, -1.414214, origin)
-  expect_water(weather, 70.0, 1, 1.0, origin)
-
-  // A change brings in its wave just after it starts.
-  starts = List.filled_by(80, i => i).filter(second => {
-    weather.sea_at(F64(second) + 0.5).waves.size > weather.sea_at(F64(second)).waves.size
-  })
-
-  expect starts == [0, 2, 12, 14, 24, 26, 36, 38, 48, 50, 60]
-}
-
-test "a wind that's turned a little at a time doesn't build up" {
-  weather = turning(direction => Sea.new([Wind { speed: 10.0, direction }], 7))
-  expect_water(weather, 40.65, 144, 1.736832, origin)
-  expect_water(weather, 44.4, 144, -1.944674, origin)
-}
-
-test "a gale that's asked for every second arrives in about a minute" {
-  gale = to_gale()
-  weather = Weather.new(breeze(), List.filled_by(120, i => Change { ..gale, start: F64(i) }))
-  expect weather.sea_at(61.0).significant_height().is_near(4.782997, 5e-7)
-  expect weather.sea_at(61.0) == gale.sea and weather.at(61.0) == gale.sea.at(61.0)
-  expect weather.sea_at(31.0).significant_height().is_near(3.402963, 5e-7)
-  expect_water(weather, 31.0, 96, 1.842064)
-}
-
-test "of the changes that wait for one end, the last happens, and may then be cut short" {
-  var unused: List<Change> = [
-    to_gale(),
-    Change { sea: calm(), start: 130.0, duration: 20.0 },
-    Change { sea: breeze(), start: 135.0, duration: 10.0 },
-    Change { sea: Sea.new([Wind { speed: 10.0 }], 7), start: 140.0, duration: 30.0 },
-  ]
-
-  is_cut = each(false, true)
-  if is_cut {
-    unused.push(Change { ..to_gale(), start: 165.0, duration: 10.0 })
-  }
-
-  // They come in every order, and some or all of them are added later.
-  var changes = List<Change>()
-  while not unused.is_empty() { changes.push(unused.remove(each(0..unused.size))) }
-  given = each(0, 2, changes.size)
-  var weather = Weather.new(breeze(), changes[..given])
-  for change in changes[given..] { weather.add(change) }
-
-  expect_water(weather, 140.0, 96, 0.958089)
-  expect_water(weather, 150.0, 0, 0.0)
-  expect_water(weather, 165.0, 48, -0.272128)
-  if is_cut {
-    expect_water(weather, 170.0, 96, -0.872357)
-    expect weather.sea_at(175.0) == to_gale().sea
-  } else {
-    expect_water(weather, 180.0, 48, -0.113546)
-  }
-}
-
-test "a change that wasn't going to happen does, once an earlier one frees it" {
-  var weather = Weather.new(
-    numbered_sea(0),
-    [0, 1, 2, 3].map(i => {
-      Change { sea: numbered_sea(i + 1), start: 2.0 * F64(i), duration: 10.0 }
-    }),
-  )
-
-  expect weather.sea_at(12.0) == numbered_sea(2) and weather.sea_at(22.0) == numbered_sea(4)
-
-  // This replaces the first change, and has ended when the second starts.
-  weather.add(Change { sea: numbered_sea(1), start: 0.0, duration: 2.0 })
-  expect weather.sea_at(14.0) == numbered_sea(3) and weather.sea_at(24.0) == numbered_sea(4)
-}
-
-test "of two changes with one start, the first leaves no trace" {
-  first = Change { sea: each(calm(), tiled(15.0)), start: 100.0, duration: 20.0 }
-  weather = Weather.new(breeze(), [first, to_gale()])
-  for time in [100.0, 115.0, 130.0, 160.0] {
-    expect weather.sea_at(time) == rising().sea_at(time) and weather.at(time) == rising().at(time)
-  }
-
-  expect weather.sea_at(130.0).waves.size == 96
-}
-
-test "starts of zero and negative zero are a tie" {
-  (first, second) = each((0.0, -0.0), (-0.0, 0.0))
-  changes = [
-    Change { ..to_gale(), start: first },
-    Change { sea: calm(), start: second, duration: 1.0 },
-  ]
-  expect Weather.new(breeze(), changes).sea_at(60.0) == calm()
-}
-
-test "a change that starts as another ends doesn't cut it short" (tenths: u16, thousandths: u16) {
-  first = Change {
-    ..to_gale(),
-    start: F64(tenths) / 10.0,
-    duration: F64(1 + Int(thousandths)) / 1e3,
-  }
-
-  end = first.start + first.duration
-  weather = Weather.new(breeze(), [first, Change { sea: calm(), start: end, duration: 2.0 }])
-  expect weather.sea_at(end) == first.sea and weather.sea_at(end + 1.0).waves.size == 48
 }
 
 test "no wave has a subnormal size, in a thousand changes or a hair into one" {
