@@ -3,6 +3,13 @@ import ./src/samples { steep_wave, steepest_sea }
 // A sea of just these waves, none of which is a swell's.
 pub fn sea_of(waves: [Wave], options: Options = Options {}) -> Sea { Sea.of_waves(waves, options) }
 
+// The threshold and the significant height that a sea's foam goes by.
+pub fn foam_figures(sea: Sea) -> (F64, F64) {
+  (sea.foam_rule.threshold, sea.foam_rule.roughness.powi(4))
+}
+
+pub fn has_swell(sea: Sea) -> Bool { sea.has_swell }
+
 const fresh_wind = Wind { speed: 8.0, direction: 0.5 }
 
 test "the seed decides the sea" (seed: i32) {
