@@ -8,8 +8,6 @@ pub fn foam_figures(sea: Sea) -> (F64, F64) {
   (sea.foam_rule.threshold, sea.foam_rule.roughness.powi(4))
 }
 
-pub fn has_swell(sea: Sea) -> Bool { sea.has_swell }
-
 const fresh_wind = Wind { speed: 8.0, direction: 0.5 }
 
 test "the seed decides the sea" (seed: i32) {

@@ -1,12 +1,17 @@
 // Generated weathers, and the times to try them at.
 import random
-import ../seas { Change, Loop, Options, Sea, Wave, Weather, sea_of }
+import ../seas { Change, Loop, Options, Sea, Swell, Wave, Weather, sea_of }
 import ./samples { Conditions, calm, numbered_sea }
 
 // A generated sea. There are few of them, so that two often share some waves or all.
 pub data Pick { conditions: Conditions, is_reseeded: Bool, form: Form }
 
 pub type Form = open | looping | wide_looping | thinned | upright | doubled | calm
+
+// The swells that count as such in its sea. A doubled sea is made again, from bare waves.
+pub fn Pick.swells(self) -> List<Swell> {
+  if @form is :doubled | :calm { [] } else { @conditions.swells() }
+}
 
 pub fn Pick.sea(self) -> Sea {
   (winds, swells, seed) = (@conditions.winds(), @conditions.swells(), Int(@is_reseeded))
@@ -29,7 +34,7 @@ pub data Step { pick: Pick, start: u8, duration: u8 }
 
 pub data Plan { first: Pick, steps: List<Step> } where steps.size <= 6
 
-fn Step.change(self) -> Change {
+pub fn Step.change(self) -> Change {
   Change { sea: @pick.sea(), start: F64(@start % 12), duration: F64(1 + @duration % 8) }
 }
 

@@ -1,28 +1,42 @@
 // A plain version of a weather's rules in NOTES.md, worked out from the first sea each time.
-import ../seas { Change, Sea, Wave, Weather, foam_figures, has_swell }
+import ../seas { Change, Sea, Swell, Wave, Weather, foam_figures }
 import ./model { carried, is_close }
 import ./plans { Plan, crowded_changes, crowded_times, plan_times }
-import ./samples { numbered_sea, place }
+import ./samples { numbered_sea, place, roller }
 
 data PlainSea { waves: List<PlainWave>, threshold: F64, height: F64, has_swell: Bool }
 data PlainWave { wave: Wave, is_swell: Bool }
+pub data PlainChange { sea: PlainSea, start: F64, duration: F64 }
 
-// The generated seas' swells are known by their phases, which no wind's wave has. No loop fits one
-// exactly, so what a wind adds to its amplitude never decides which of several it pairs with.
-fn PlainSea.of(sea: Sea) -> PlainSea {
+// A swell's wave is known by the phase that it was given, which no wind's wave has. No generated
+// loop fits a swell exactly, so what a wind adds to it never decides which of several it pairs
+// with.
+fn PlainSea.of(sea: Sea, swells: [Swell]) -> PlainSea {
   (threshold, height) = foam_figures(sea)
   waves = sea.waves.map(wave => {
-    PlainWave { wave, is_swell: has_swell(sea) and [0.0, 0.4].has(wave.phase) }
+    PlainWave { wave, is_swell: swells.any(swell => swell.phase == wave.phase) }
   })
 
-  PlainSea { waves, threshold, height, has_swell: has_swell(sea) }
+  PlainSea { waves, threshold, height, has_swell: swells.any(swell => swell.height > 0.0) }
 }
 
-fn Change.end(self) -> F64 { @start + @duration }
+fn PlainChange.of(change: Change, swells: [Swell]) -> PlainChange {
+  PlainChange {
+    sea: PlainSea.of(change.sea, swells),
+    start: change.start,
+    duration: change.duration,
+  }
+}
+
+pub fn PlainChange.end(self) -> F64 { @start + @duration }
+
+pub fn plain_changes(plan: Plan) -> List<PlainChange> {
+  plan.steps.map(step => PlainChange.of(step.change(), step.pick.swells()))
+}
 
 // The changes that happen, in order, with the starts that they really have.
-pub fn plain_schedule(changes: [Change]) -> List<Change> {
-  var left = changes.sorted_by(change => change.start), happening = List<Change>()
+pub fn plain_schedule(changes: [PlainChange]) -> List<PlainChange> {
+  var left = changes.sorted_by(change => change.start), happening = List<PlainChange>()
   while not left.is_empty() {
     var start = left[0].start
     if happening.last_items(2) is [cut, cutting] and cutting.start < cut.end() {
@@ -30,19 +44,19 @@ pub fn plain_schedule(changes: [Change]) -> List<Change> {
     }
 
     due = left.count(change => change.start <= start)
-    happening.push(Change { ..left[due - 1], start })
+    happening.push(PlainChange { ..left[due - 1], start })
     left.remove_range(0, due)
   }
 
   happening
 }
 
-fn plain_weather(first: Sea, changes: [Change], time: F64) -> PlainSea {
-  var sea = PlainSea.of(first)
+fn plain_weather(first: PlainSea, changes: [PlainChange], time: F64) -> PlainSea {
+  var sea = copy first
   begun = plain_schedule(changes).filter(change => change.start <= time)
   for index, change in begun {
     until = if index + 1 < begun.size { begun[index + 1].start } else { time }
-    sea = plain_change(sea, PlainSea.of(change.sea), (until - change.start) / change.duration)
+    sea = plain_change(sea, change.sea, (until - change.start) / change.duration)
   }
 
   sea
@@ -111,19 +125,21 @@ fn plain_wave(before: PlainWave, after: PlainWave, share: F64) -> PlainWave {
   PlainWave { ..before, wave }
 }
 
-fn expect_plain_sea(weather: Weather, first: Sea, changes: [Change], time: F64) {
-  (found, plain) = (PlainSea.of(weather.sea_at(time)), plain_weather(first, changes, time))
-  expect found.threshold.is_near(plain.threshold, 1e-12)
-  expect found.height.is_near(plain.height, 1e-10)
+fn expect_plain_sea(weather: Weather, first: PlainSea, changes: [PlainChange], time: F64) {
+  (found, plain) = (weather.sea_at(time), plain_weather(first, changes, time))
+  (threshold, height) = foam_figures(found)
+  expect threshold.is_near(plain.threshold, 1e-12)
+  expect height.is_near(plain.height, 1e-10)
   expect found.waves.size == plain.waves.size
   for index, expected in plain.waves {
-    moved = carried([found.waves[index].wave], place, time)
+    moved = carried([found.waves[index]], place, time)
     expect is_close(moved, carried([expected.wave], place, time), 1e-9)
   }
 }
 
 test "a weather's seas are those of the plain rules" (plan: Plan) {
-  (weather, first, changes) = (plan.weather(), plan.first.sea(), plan.changes())
+  (weather, changes) = (plan.weather(), plain_changes(plan))
+  first = PlainSea.of(plan.first.sea(), plan.first.swells())
   for time in plan_times { expect_plain_sea(weather, first, changes, time) }
 }
 
@@ -135,5 +151,8 @@ test "crowded changes follow the plain rules, in whatever order they're added" (
     expect weather == Weather.new(first, changes[..=index])
   }
 
-  for time in crowded_times { expect_plain_sea(weather, first, changes, time) }
+  plain = changes.map(change => PlainChange.of(change, [roller]))
+  for time in crowded_times {
+    expect_plain_sea(weather, PlainSea.of(first, [roller]), plain, time)
+  }
 }

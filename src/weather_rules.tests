@@ -7,7 +7,7 @@ import ../seas {
 import ./model { carried, facing_areas, is_close, open_sides }
 import ./plans { Plan, crowded_changes, crowded_times, plan_times }
 import ./samples { Shape, breeze, calm, numbered_sea, place, shaped_sea }
-import ./weather_model { plain_schedule }
+import ./weather_model { plain_changes, plain_schedule }
 
 test "the water never has more than three seas' waves, or is more than 73% too high" (seed: Int) {
   weather = Weather.new(numbered_sea(0), crowded_changes(seed))
@@ -66,7 +66,7 @@ fn speed_between(now: Vec3<F64>, next: Vec3<F64>, last: Vec3<F64>) -> Vec3<F64> 
 }
 
 test "a point's velocity is how fast it moves, however changes interrupt each other" (plan: Plan) {
-  (weather, schedule) = (plan.weather(), plain_schedule(plan.changes()))
+  (weather, schedule) = (plan.weather(), plain_schedule(plain_changes(plan)))
   for time in plan_times {
     [now, next, last] = [time, time + tick, time + 2.0 * tick].map(moment => {
       carried(weather.sea_at(moment).waves, place, moment)
@@ -111,7 +111,7 @@ test "every vertex moves at its velocity, in coarse meshes and faded edges too" 
 }
 
 test "the water never jumps, on a mesh or off it" (plan: Plan) {
-  (weather, schedule) = (plan.weather(), plain_schedule(plan.changes()))
+  (weather, schedule) = (plan.weather(), plain_schedule(plain_changes(plan)))
   grid = Grid { corner: place, spacing: 2.0, columns: 3, rows: 1 }
   for time in plan_times {
     [earlier, now, later] = [time - 1e-9, time, time + 1e-9].map(moment => {
@@ -121,7 +121,7 @@ test "the water never jumps, on a mesh or off it" (plan: Plan) {
 
     is_cut = schedule.find_where(change => change.start == time) is some(index)
       and index > 0
-      and time < schedule[index - 1].start + schedule[index - 1].duration
+      and time < schedule[index - 1].end()
     for i, point in now {
       for other in [earlier[i], later[i]] {
         expect is_close(point.position, other.position, 1e-6)
