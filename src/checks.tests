@@ -5,9 +5,13 @@ import ./samples { place }
 
 pub fn height_at(weather: Weather, time: F64) -> F64 { weather.at(time).height(place) }
 
+pub fn rounds_to(found: Vec3<F64>, expected: Vec3<F64>, tolerance: F64) -> Bool {
+  error = found - expected
+  [error.x, error.y, error.z].all(part => part.abs() <= tolerance)
+}
+
 pub fn has_velocity(surface: Surface, expected: Vec3<F64>, over: Place = place) -> Bool {
-  error = surface.above(over).velocity - expected
-  [error.x, error.y, error.z].all(part => part.abs() <= 5e-5)
+  rounds_to(surface.above(over).velocity, expected, 5e-5)
 }
 
 pub fn expect_water(

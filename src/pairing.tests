@@ -63,6 +63,13 @@ test "a swell rolls on between looping seas whose winds merge with it" (seeds: (
   expect wave.phase == 0.0 and wave.period == 10.0 and wave.amplitude >= 1.0
 }
 
+// The waves that are 200 m long and head toward +x, lowest first.
+fn tile_long_waves(sea: Sea) -> List<Wave> {
+  sea.waves
+    .filter(wave => wave.wavelength == 200.0 and wave.direction == vec2(1.0, 0.0))
+    .sorted_by(wave => wave.amplitude)
+}
+
 test "a swell keeps its crests as it rolls into or out of a looping sea" {
   (winds, repeat) = ([Wind { speed: 10.0 }], Loop { size: 200.0, period: 30.0 })
   plain = Sea.looping(winds, 4, repeat)
@@ -71,12 +78,46 @@ test "a swell keeps its crests as it rolls into or out of a looping sea" {
   weather = Weather.new(first, [Change { ..to_gale(), sea }])
   expect_water(weather, 130.0, 47, 0.793375, origin)
 
-  [wind, swell] = weather.sea_at(130.0).waves
-      .filter(wave => wave.wavelength == 200.0 and wave.direction == vec2(1.0, 0.0))
-      .sorted_by(wave => wave.amplitude)
-    else panic("it has two such waves")
+  [wind, swell] = tile_long_waves(weather.sea_at(130.0)) else panic("it has two such waves")
   expect wind.amplitude.is_near(0.105510, 5e-7) and wind.phase.is_near(0.425989, 5e-7)
   expect swell.amplitude.is_near(0.714935, 5e-7) and swell.phase == 0.0
+}
+
+test "a swell's wave and a wind's stay apart in the thinned sea of a moment" {
+  (winds, repeat) = ([Wind { speed: 10.0 }], Loop { size: 200.0, period: 30.0 })
+  rolling = Change { ..to_gale(), sea: Sea.looping(winds, 4, repeat, swells: [roller]) }
+  first = Weather.new(Sea.looping(winds, 4, repeat), [rolling]).sea_at(130.0).for_spacing(20.0)
+  sea = Sea.looping([], 4, repeat, swells: [Swell { ..roller, phase: 0.25 }])
+  weather = Weather.new(first, [Change { sea, start: 200.0, duration: 60.0 }])
+  expect_water(weather, 230.0, 6, 0.492457, origin)
+
+  [wind, swell] = tile_long_waves(weather.sea_at(230.0)) else panic("it has two such waves")
+  expect wind.amplitude.is_near(0.074607, 5e-7) and wind.phase.is_near(0.425989, 5e-7)
+  expect swell.amplitude.is_near(0.869233, 5e-7) and swell.phase == 0.125
+}
+
+test "winds' waves pair by phase just if a swell went into both seas, even one that's gone" {
+  (had_ripple, has_ripple, is_thinned, first_phase, height) = each(
+    (false, false, false, 0.676529, -0.978784),
+    (true, false, false, 0.676529, -0.989754),
+    (false, true, false, 0.676529, -1.002089),
+    (true, true, false, 0.477092, -0.472692),
+    (true, true, true, 0.477092, -0.431398),
+  )
+
+  // With this seed, both winds' waves are lengthened to the same length.
+  [first, sea] = [(10.0, had_ripple), (0.0, has_ripple)].map(((speed, is_rippled)) => {
+    winds = [Wind { speed, spread: 0.0 }, Wind { speed: 10.0, spread: 0.0 }]
+    ripples = [Swell { height: 0.1, period: 1.0 }]
+    whole = Sea.new(winds, 2319, Options { waves_per_wind: 1 }, ripples[..Int(is_rippled)])
+    if is_thinned { whole.for_spacing(1.0) } else { whole }
+  }) else panic("it has 2 seas")
+
+  weather = Weather.new(first, [Change { ..to_gale(), sea }])
+  expect_water(weather, 130.0, 2 + Int((had_ripple or has_ripple) and not is_thinned), height)
+  waves = weather.sea_at(130.0).waves[..2]
+  expect waves.all(wave => wave.wavelength.is_near(10.521865, 5e-7))
+  expect waves[0].phase.is_near(first_phase, 5e-7) and waves[1].phase.is_near(0.875966, 5e-7)
 }
 
 // With seed 0 none of this wind's waves merges with the roller, and with seed 1 some do.

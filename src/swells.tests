@@ -77,6 +77,21 @@ test "on a tie, a wind's wave is listed first, and then the swells as they were 
   expect waves.map(wave => wave.phase) == [raised.phase, 0.5, 0.75, 0.25]
 }
 
+// README.md gives this as a limit.
+test "swells of one period and heading count as unrelated waves" {
+  opposed = [roller, Swell { ..roller, phase: 0.5 }]
+  open = windless(opposed)
+  expect open.waves.size == 2 and open.significant_height() == 4.0
+
+  looped = Sea.looping([], 1, Loop { size: 156.131, period: 60.0 }, swells: opposed)
+  [wave] = looped.waves else panic("it has 1 wave")
+  expect wave.amplitude.is_near(1.414214, 5e-7) and wave.phase == 0.0
+  for (time, height) in [(0.0, 1.414214), (3.0, -0.507808)] {
+    expect open.at(time).height(origin).is_near(0.0, 1e-12)
+    expect looped.at(time).height(origin).is_near(height, 5e-7)
+  }
+}
+
 test "a swell that's too steep is lowered to a seventh of its length, and keeps its time" {
   (height, kept) = each((5.57, 5.57), (5.58, 5.576107), (100.0, 5.576107))
   sea = windless([Swell { height, period: 5.0 }])

@@ -112,6 +112,30 @@ test "a change that wasn't going to happen does, once an earlier one frees it" {
   expect weather.sea_at(14.0) == numbered_sea(3) and weather.sea_at(24.0) == numbered_sea(4)
 }
 
+// The third waits for 150 s, which is just the fourth's start.
+fn four_changes() -> Weather {
+  Weather.new(breeze(), [
+    to_gale(),
+    Change { sea: calm(), start: 130.0, duration: 20.0 },
+    Change { sea: breeze(), start: 135.0, duration: 10.0 },
+    Change { sea: Sea.new([Wind { speed: 10.0 }], 7), start: 150.0, duration: 30.0 },
+  ])
+}
+
+test "a change that waits for just another's start never happens" {
+  expect_water(four_changes(), 145.0, 96, -0.521095)
+  expect_water(four_changes(), 165.0, 48, -0.272128)
+}
+
+test "that change happens on time, once a shorter one replaces the one that it waited for" {
+  var weather = four_changes()
+  weather.add(Change { sea: calm(), start: 130.0, duration: 5.0 })
+  expect_water(weather, 135.0, 0, 0.0)
+  expect_water(weather, 140.0, 48, 0.149525)
+  expect_water(weather, 145.0, 48, -0.047881)
+  expect_water(weather, 165.0, 96, -0.419995)
+}
+
 test "of two changes with one start, the first leaves no trace" {
   first = Change { sea: each(calm(), tiled(15.0)), start: 100.0, duration: 20.0 }
   weather = Weather.new(breeze(), [first, to_gale()])

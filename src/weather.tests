@@ -1,6 +1,6 @@
-import ./checks { has_velocity, height_at }
+import ./checks { has_velocity, height_at, rounds_to }
 import ./model { is_close }
-import ./samples { breeze, calm, place, rising, tiled, to_gale }
+import ./samples { breeze, calm, place, rising, roller, tiled, to_gale, windless }
 
 test "the rising weather is the breeze until its start, and the gale from its end" {
   time = each(-1e300, 0.0, 100.0, 160.0, 161.0, 1e300)
@@ -54,6 +54,33 @@ test "whitecaps have the weather's velocities" {
   for point in found {
     expect is_close(point.velocity, surface.above(point.position.xz()).velocity, 1e-6)
   }
+}
+
+test "the rising weather's whitecaps are where its crests foam" {
+  found = rising().at(130.0).whitecaps(Grid { corner: place, spacing: 9.0, columns: 19, rows: 19 })
+  expect found.size == 26 and found[0].foam.is_near(0.64, 5e-5)
+  expect rounds_to(found[0].position, vec3(101.217574, 0.544433, 14.199656), 5e-7)
+  expect rounds_to(found[0].velocity, vec3(0.4632, -0.7713, 0.4665), 5e-5)
+}
+
+test "the waves' growth fades with them at a ring's edge" {
+  levels = rising().at(130.0).rings(Rings { center: place, spacing: 0.5, cells: 32, levels: 2 })
+  vertex = levels[0].vertices[16 * 33 + 2]
+  expect rounds_to(vertex.position, vec3(12.645297, 1.230161, 4.982710), 5e-7)
+  expect rounds_to(vertex.velocity, vec3(0.2309, 0.6755, 0.0159), 5e-5)
+}
+
+test "a swell that only gains steepness stays one wave, and its velocity includes the gain" {
+  upright = windless([roller], Options { steepness: 0.0 })
+  weather = Weather.new(upright, [Change { ..to_gale(), sea: windless([roller]) }])
+  (time, sway, height, velocity) = each(
+    (115.0, 0.103516, -0.695366, vec3(-0.0326, -0.4515, 0.0)),
+    (130.0, 0.5, 0.682538, vec3(0.1916, 0.4592, 0.0)),
+  )
+
+  [wave] = weather.sea_at(time).waves else panic("it has 1 wave")
+  expect wave.amplitude == 1.0 and wave.sway.is_near(sway, 5e-7)
+  expect height_at(weather, time).is_near(height, 5e-7) and has_velocity(weather.at(time), velocity)
 }
 
 test "a sea that gains a wind keeps the first wind's waves" {
