@@ -24,6 +24,7 @@ part src/pairing
 part src/weather
 part src/timing
 part proofs/steepness
+part proofs/loops
 part proofs/grids
 part proofs/rings
 part proofs/seams

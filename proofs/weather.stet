@@ -1,5 +1,101 @@
-// Why a weather keeps its rules as changes are added.
+// The terms that a weather's claims use, and why it keeps its rules as changes are added.
 part of seas
+
+spec fn is_on_time(stages: [Stage], index: Int) -> Bool {
+  require 0 <= index < stages.size
+
+  stages[index].timing == timing_at(stages, index)
+}
+
+spec fn are_in_order(stages: [Stage]) -> Bool {
+  every i in 0..stages.size {
+    every j in 0..i { stages[j].timing.start <= stages[i].timing.start }
+  }
+}
+
+spec fn cuts_short(stages: [Stage], index: Int) -> Bool {
+  require 0 < index < stages.size
+
+  Timing { start, duration, .. } = stages[index - 1].timing
+  start < stages[index].timing.start < start + duration
+}
+
+spec fn runs_out_if_cutting(stages: [Stage], index: Int) -> Bool {
+  require 0 < index < stages.size - 1
+
+  Timing { start, duration, .. } = stages[index].timing
+  not cuts_short(stages, index) or start + duration <= stages[index + 1].timing.start
+}
+
+// Whether it starts when it was given to, or else just as the change that it would have cut ends.
+spec fn waits_only_for_a_cut(stages: [Stage], index: Int) -> Bool {
+  require 0 <= index < stages.size
+
+  Stage { change, timing, .. } = stages[index]
+  timing.start == change.start or any j in 1..index {
+    cuts_short(stages, j)
+      and stages[j].timing.start < change.start
+      and timing.start == stages[j].timing.start + stages[j].timing.duration
+  }
+}
+
+// Whether this change's blend is from the sea of the moment that it starts.
+spec fn is_fresh(first: Sea, stages: [Stage], index: Int) -> Bool {
+  require 0 <= index < stages.size
+
+  is_fresh_since(stages, 0, index)
+    and (stages[0].timing.start < stages[index].timing.start or stages[index].blends_from(first))
+}
+
+// The same, as far as the stages from `least` on can tell.
+spec fn is_fresh_since(stages: [Stage], least: Int, index: Int) -> Bool {
+  require 0 <= least <= index < stages.size
+
+  start = stages[index].timing.start
+  (stages[index].blend is none) == is_passed_over(stages, index) and every j in least..index {
+    if stages[j].timing.start < start <= stages[j + 1].timing.start {
+      stages[index].follows(stages[j])
+    }
+  }
+}
+
+spec fn Stage.follows(self, earlier: Stage) -> Bool {
+  opaque
+  @blend is none
+    or (earlier.sea_at(@timing.start) returns _ and @blends_from(earlier.sea_at(@timing.start)))
+}
+
+spec fn Stage.blends_from(self, before: Sea) -> Bool {
+  opaque
+  blend = @blend else return true
+  Blend.new(before, @change.sea) returns _ and identical(blend, Blend.new(before, @change.sea))
+}
+
+spec fn Weather.is_before_changes(self, time: F64) -> Bool {
+  every stage in @stages { time <= stage.change.start }
+}
+
+// Whether the time is from this change's end to the next start.
+spec fn Weather.is_settled(self, index: Int, time: F64) -> Bool {
+  stage = @stages.get(index) else return false
+  Timing { start, duration, .. } = stage.timing
+  start < time
+    and start + duration <= time
+    and every later in @stages[index + 1..] { time <= later.timing.start }
+}
+
+// Whether the two have the same first sea, and the same stages that start before this time.
+spec fn Weather.agrees_before(self, other: Weather, time: Finite) -> Bool {
+  identical(@first, other.first)
+    and keeps_past(@stages, other.stages, time)
+    and keeps_past(other.stages, @stages, time)
+}
+
+spec fn keeps_past(stages: [Stage], others: [Stage], time: Finite) -> Bool {
+  every i, stage in stages {
+    if stage.timing.start < time { i < others.size and identical(others[i], stage) }
+  }
+}
 
 // Adding a change leaves the water before it alone, since `add` claims `agrees_before` its start.
 pub proof fn the_past_stays(weather: Weather, other: Weather, start: Finite, time: Finite) {

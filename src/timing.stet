@@ -43,41 +43,3 @@ fn is_passed_over(stages: [Stage], index: Size) -> Bool {
 fn is_cut_short(stages: [Stage], index: Size) -> Bool {
   stages.get(index + 1) is some(next) and next.timing.is_cutting
 }
-
-spec fn is_on_time(stages: [Stage], index: Int) -> Bool {
-  require 0 <= index < stages.size
-
-  stages[index].timing == timing_at(stages, index)
-}
-
-spec fn are_in_order(stages: [Stage]) -> Bool {
-  every i in 0..stages.size {
-    every j in 0..i { stages[j].timing.start <= stages[i].timing.start }
-  }
-}
-
-spec fn cuts_short(stages: [Stage], index: Int) -> Bool {
-  require 0 < index < stages.size
-
-  Timing { start, duration, .. } = stages[index - 1].timing
-  start < stages[index].timing.start < start + duration
-}
-
-spec fn runs_out_if_cutting(stages: [Stage], index: Int) -> Bool {
-  require 0 < index < stages.size - 1
-
-  Timing { start, duration, .. } = stages[index].timing
-  not cuts_short(stages, index) or start + duration <= stages[index + 1].timing.start
-}
-
-// Whether it starts when it was given to, or else just as the change that it would have cut ends.
-spec fn waits_only_for_a_cut(stages: [Stage], index: Int) -> Bool {
-  require 0 <= index < stages.size
-
-  Stage { change, timing, .. } = stages[index]
-  timing.start == change.start or any j in 1..index {
-    cuts_short(stages, j)
-      and stages[j].timing.start < change.start
-      and timing.start == stages[j].timing.start + stages[j].timing.duration
-  }
-}

@@ -156,64 +156,6 @@ fn sea_among(first: Sea, stages: [Stage], time: Finite) -> Sea {
   if count == 0 { first } else { stages[count - 1].sea_at(time) }
 }
 
-// Whether this change's blend is from the sea of the moment that it starts.
-spec fn is_fresh(first: Sea, stages: [Stage], index: Int) -> Bool {
-  require 0 <= index < stages.size
-
-  is_fresh_since(stages, 0, index)
-    and (stages[0].timing.start < stages[index].timing.start or stages[index].blends_from(first))
-}
-
-// The same, as far as the stages from `least` on can tell.
-spec fn is_fresh_since(stages: [Stage], least: Int, index: Int) -> Bool {
-  require 0 <= least <= index < stages.size
-
-  start = stages[index].timing.start
-  (stages[index].blend is none) == is_passed_over(stages, index) and every j in least..index {
-    if stages[j].timing.start < start <= stages[j + 1].timing.start {
-      stages[index].follows(stages[j])
-    }
-  }
-}
-
-spec fn Stage.follows(self, earlier: Stage) -> Bool {
-  opaque
-  @blend is none
-    or (earlier.sea_at(@timing.start) returns _ and @blends_from(earlier.sea_at(@timing.start)))
-}
-
-spec fn Stage.blends_from(self, before: Sea) -> Bool {
-  opaque
-  blend = @blend else return true
-  Blend.new(before, @change.sea) returns _ and identical(blend, Blend.new(before, @change.sea))
-}
-
-spec fn Weather.is_before_changes(self, time: F64) -> Bool {
-  every stage in @stages { time <= stage.change.start }
-}
-
-// Whether the time is from this change's end to the next start.
-spec fn Weather.is_settled(self, index: Int, time: F64) -> Bool {
-  stage = @stages.get(index) else return false
-  Timing { start, duration, .. } = stage.timing
-  start < time
-    and start + duration <= time
-    and every later in @stages[index + 1..] { time <= later.timing.start }
-}
-
-// Whether the two have the same first sea, and the same stages that start before this time.
-spec fn Weather.agrees_before(self, other: Weather, time: Finite) -> Bool {
-  identical(@first, other.first)
-    and keeps_past(@stages, other.stages, time)
-    and keeps_past(other.stages, @stages, time)
-}
-
-spec fn keeps_past(stages: [Stage], others: [Stage], time: Finite) -> Bool {
-  every i, stage in stages {
-    if stage.timing.start < time { i < others.size and identical(others[i], stage) }
-  }
-}
-
 // How many changes start before this time. One that starts just then has done nothing yet.
 fn count_before(stages: [Stage], time: Finite) -> Size {
   proved require are_in_order(stages)
