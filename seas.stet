@@ -8,6 +8,7 @@ pub module
 part src/waves
 part src/winds
 part src/swells
+part src/marks
 part src/steepness
 part src/motion
 part src/surface
@@ -55,12 +56,11 @@ pub type Sea {
   // These are in order, longest first. A shader can draw the same water from them.
   pub readonly waves: List<Wave>,
   foam_rule: FoamRule,
-  // Whether any swell went into it, even one that it has since lost. If so, the list has what
-  // `swell_amplitude` gives for each wave. Both decide how a change pairs its waves.
-  has_swell: Bool,
-  swell_amplitudes: List<F64?>,
+  swell_marks: List<SwellMark>,
+  // A swell went into it, though a loop or thinning may have dropped that since. See pair_waves.
+  was_given_swell: Bool,
 } where cannot_fold(waves)
-  claim @swell_amplitudes.size == if @has_swell { @waves.size } else { 0 }
+  claim are_marks_for(@swell_marks, @waves.size)
   // Wherever the crests meet, neighboring points keep nearly a tenth of the distance between them.
   claim total_squeeze(@waves) <= 0.901
   claim every wave in @waves { wave.can_stand() }
@@ -89,8 +89,9 @@ pub fn Sea.new(
   claim never panics except [check_ranges]
 
   rolling = swell_waves(swells)
-  waves = choose_waves(winds, seed, options) + rolling
-  Sea.of_waves(waves, options, rolling.map(wave => wave.amplitude), has_swell: rolling.size > 0)
+  blown = choose_waves(winds, seed, options)
+  waves = blown.map(MarkedWave.of_wind) + rolling.map(MarkedWave.of_swell)
+  Sea.of_waves(waves, options, was_given_swell: rolling.size > 0)
 }
 
 // Each wind draws its own random numbers, so changing one doesn't reshuffle the others' waves.
@@ -106,45 +107,37 @@ fn choose_waves(winds: [Wind], seed: Int, options: Options) -> List<Wave> {
   waves
 }
 
-// The swells' waves come last, and each has one of `swell_amplitudes`.
-fn Sea.of_waves(
-  waves: [Wave],
-  options: Options,
-  swell_amplitudes: [F64] = [],
-  has_swell: Bool = false,
-) -> Sea {
-  proved require every wave in waves { not wave.is_spike() }
+// Waves of equal length stay in the order given.
+fn Sea.of_waves(take marked: List<MarkedWave>, options: Options, was_given_swell: Bool) -> Sea {
+  proved require every one in marked { not one.wave.is_spike() }
 
-  claim result.waves.size == waves.size
-  claim every wave in waves {
-    any kept in result.waves { is_swayed(kept, wave) }
+  claim result.waves.size == (old marked).size
+  claim every one in old marked {
+    any kept in result.waves { is_swayed(kept, one.wave) }
   }
 
   claim every kept in result.waves {
-    any wave in waves { is_swayed(kept, wave) }
+    any one in old marked { is_swayed(kept, one.wave) }
   }
 
+  height = significant_height_of(marked.sum(one => one.wave.variance()))
+  marked.sort_by(one => -one.wave.wavelength)
+  waves = unmarked(marked)
   check_ranges(waves)
-  wind_count = waves.size - swell_amplitudes.size
-  var marked = List.filled_by(waves.size, i => (waves[i], swell_amplitudes.get(i - wind_count)))
-  marked.sort_by(((wave, _)) => -wave.wavelength)
 
   // allow(slow-guard): It's one pass over the waves, when a sea is made.
   Sea {
-    waves: with_safe_sway(marked.map(((wave, _)) => wave), options.steepness),
-    foam_rule: FoamRule.new(options.foam_threshold, significant_height_of(waves)),
-    has_swell,
-    swell_amplitudes: if has_swell { marked.map(((_, amplitude)) => amplitude) } else { [] },
+    waves: with_safe_sway(waves, options.steepness),
+    foam_rule: FoamRule.new(options.foam_threshold, height),
+    swell_marks: marks_of(marked, one => one.swell_amplitude),
+    was_given_swell,
   }
 }
 
-// The amplitude that this wave would have with no wind, or none if it's a wind's.
-fn Sea.swell_amplitude(self, index: Size) -> F64? {
-  if @has_swell { @swell_amplitudes[index] } else { none }
-}
-
 // The height that a forecast would give: from trough to crest, for the highest third of the waves.
-pub fn Sea.significant_height(self) -> F64 { significant_height_of(@waves) }
+pub fn Sea.significant_height(self) -> F64 {
+  significant_height_of(@waves.sum(wave => wave.variance()))
+}
 
 // The water is never further than this above or below its still level.
 pub fn Sea.max_height(self) -> F64 { @waves.sum(wave => wave.amplitude) }

@@ -1,7 +1,9 @@
 import ./src/samples { steep_wave, steepest_sea }
 
 // A sea of just these waves, none of which is a swell's.
-pub fn sea_of(waves: [Wave], options: Options = Options {}) -> Sea { Sea.of_waves(waves, options) }
+pub fn sea_of(waves: [Wave], options: Options = Options {}) -> Sea {
+  Sea.of_waves(waves.map(MarkedWave.of_wind), options, was_given_swell: false)
+}
 
 // The threshold and the significant height that a sea's foam goes by.
 pub fn foam_figures(sea: Sea) -> (F64, F64) {

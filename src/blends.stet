@@ -37,66 +37,79 @@ fn Shares.average_by_squares(self, before: F64, after: F64) -> F64 {
 
 // One wave as it is in the old sea, and what becomes of it in the new one.
 type WavePair {
-  before: Wave,
+  before: MarkedWave,
   amplitude_after: F64,
   sway_after: F64,
-  turn: F64,  // How many cycles its phase gains.
-  swell: SwellPair?,
+  swell_amplitude_after: F64,  // This is 0 for a wind's wave.
+  turn: F64,                   // How many cycles its phase gains.
 }
-  claim @before.is_sound() and Wave { ..@before, amplitude: @amplitude_after }.is_sound()
-
-// The amplitudes that a swell's wave would have in the two seas, with no wind.
-data SwellPair { before: F64, after: F64 }
+  claim @before.wave.is_sound() and Wave { ..@before.wave, amplitude: @amplitude_after }.is_sound()
 
 spec fn Wave.is_sound(self) -> Bool { @is_in_range() and @can_stand() }
 
-fn WavePair.of(before: Wave, after: Wave, swell: SwellPair?) -> WavePair {
-  proved require before.is_sound() and after.is_sound()
+// A wave's amplitude and sway count as 0 in a sea that lacks it.
+fn WavePair.dying(before: MarkedWave) -> WavePair {
+  proved require before.wave.is_sound()
+
+  WavePair { before, amplitude_after: 0.0, sway_after: 0.0, swell_amplitude_after: 0.0, turn: 0.0 }
+}
+
+fn WavePair.growing(after: MarkedWave) -> WavePair {
+  proved require after.wave.is_sound()
+
+  WavePair {
+    before: MarkedWave {
+      wave: Wave { ..after.wave, amplitude: 0.0, sway: 0.0 },
+      swell_amplitude: after.swell_amplitude.map(_ => 0.0),
+    },
+    amplitude_after: after.wave.amplitude,
+    sway_after: after.wave.sway,
+    swell_amplitude_after: after.swell_amplitude else 0.0,
+    turn: 0.0,
+  }
+}
+
+fn WavePair.shared(before: MarkedWave, after: MarkedWave) -> WavePair {
+  proved require before.wave.is_sound() and after.wave.is_sound()
 
   // If rounding has made them differ, it's the longer that can carry the height of either.
-  Wave { direction, wavelength, period, .. } = if after.wavelength > before.wavelength {
-    after
+  (from, to) = (before.wave, after.wave)
+  Wave { direction, wavelength, period, .. } = if to.wavelength > from.wavelength {
+    to
   } else {
-    before
+    from
   }
 
-  upward = (after.phase - before.phase).floor_mod(1.0)
-  turn = if upward <= 0.5 { upward } else { upward - 1.0 }
+  upward = (to.phase - from.phase).floor_mod(1.0)
   WavePair {
-    before: Wave { ..before, direction, wavelength, period },
-    amplitude_after: after.amplitude,
-    sway_after: after.sway,
-    turn,
-    swell,
+    before: MarkedWave { ..before, wave: Wave { ..from, direction, wavelength, period } },
+    amplitude_after: to.amplitude,
+    sway_after: to.sway,
+    swell_amplitude_after: after.swell_amplitude else 0.0,
+    turn: if upward <= 0.5 { upward } else { upward - 1.0 },
   }
 }
 
 fn WavePair.wave(self, shares: Shares) -> Wave {
   claim result.is_sound()
   claim identical(result, Wave {
-    ..@before,
+    ..@before.wave,
     phase: result.phase,
     amplitude: result.amplitude,
     sway: result.sway,
   })
 
-  phase = @before.phase + @turn * shares.after
+  phase = @before.wave.phase + @turn * shares.after
   Wave {
-    ..@before,
+    ..@before.wave,
     phase: phase - phase.floor(),
-    amplitude: unless_negligible(shares.average_by_squares(@before.amplitude, @amplitude_after)),
-    sway: unless_negligible(shares.average(@before.sway, @sway_after)),
+    amplitude: shares.amplitude(@before.wave.amplitude, @amplitude_after),
+    sway: unless_negligible(shares.average(@before.wave.sway, @sway_after)),
   }
 }
 
-// An amplitude counts as 0 in a sea that lacks the swell.
-fn SwellPair.of(before: F64?, after: F64?) -> SwellPair? {
-  if before is none and after is none { return none }
-  SwellPair { before: before else 0.0, after: after else 0.0 }
-}
-
-fn SwellPair.amplitude(self, shares: Shares) -> F64 {
-  unless_negligible(shares.average_by_squares(@before, @after))
+fn Shares.amplitude(self, before: F64, after: F64) -> F64 {
+  unless_negligible(@average_by_squares(before, after))
 }
 
 // A wave that's cut short a hair into its growth could be left among the subnormal floats, and
@@ -107,27 +120,33 @@ fn unless_negligible(meters: F64) -> F64 {
 
 // `wave` is this one as it is now, and `rate` is how much the new sea's share gains in a second.
 fn WavePair.growth(self, wave: Wave, rate: F64) -> Growth {
-  squares = @amplitude_after * @amplitude_after - @before.amplitude * @before.amplitude
+  squares = @amplitude_after * @amplitude_after - @before.wave.amplitude * @before.wave.amplitude
   Growth {
     // The easing brings a wave in and out at no speed.
     height: if wave.amplitude == 0.0 { 0.0 } else { squares * rate / (2.0 * wave.amplitude) },
-    shift: wave.direction * ((@before.sway - @sway_after) * rate),
+    shift: wave.direction * ((@before.wave.sway - @sway_after) * rate),
   }
 }
 
-// The wave as it counts in a sea that lacks it.
-fn Wave.flattened(self) -> Wave { Wave { ..self, amplitude: 0.0, sway: 0.0 } }
-
 // Two seas with their waves paired up, so that any sea between them takes one pass to make.
-type Blend { pairs: List<WavePair>, foam_before: FoamRule, foam_after: FoamRule, has_swell: Bool }
-  claim are_longest_first(@pairs)
+type Blend {
+  pairs: List<WavePair>,
+  swell_marks: List<SwellMark>,  // These are as the change begins, and index the pairs.
+  was_given_swell: Bool,
+  foam_before: FoamRule,
+  foam_after: FoamRule,
+}
+  claim are_longest_first(@pairs) and are_marks_for(@swell_marks, @pairs.size)
 
 fn Blend.new(before: Sea, after: Sea) -> Blend {
+  pairs = pair_waves(before, after)
+  swell_marks = marks_of(pairs, pair => pair.before.swell_amplitude)
   Blend {
-    pairs: pair_waves(before, after),
+    pairs,
+    swell_marks,
+    was_given_swell: before.was_given_swell or after.was_given_swell,
     foam_before: before.foam_rule,
     foam_after: after.foam_rule,
-    has_swell: before.has_swell or after.has_swell,
   }
 }
 
@@ -140,12 +159,11 @@ fn Blend.sea(self, shares: Shares) -> Sea {
       shares.average(@foam_before.threshold, @foam_after.threshold),
       shares.average_by_squares(@foam_before.sea_height(), @foam_after.sea_height()),
     ),
-    has_swell: @has_swell,
-    swell_amplitudes: if @has_swell {
-      @pairs.map(pair => pair.swell?.amplitude(shares))
-    } else {
-      []
-    },
+    swell_marks: @swell_marks.map(mark => {
+      amplitude = shares.amplitude(mark.amplitude, @pairs[mark.index].swell_amplitude_after)
+      SwellMark { ..mark, amplitude }
+    }),
+    was_given_swell: @was_given_swell,
   }
 }
 

@@ -40,116 +40,97 @@ pub fn Sea.looping(
 
   chosen = choose_waves(winds, seed, options)
   rolling = swell_waves(swells)
-  Fitted { waves: fitted, swell_amplitudes } = repeat.fit_all(chosen, rolling)
+  fitted = repeat.fit_all(chosen, rolling)
   if fitted.is_empty() and chosen.size + rolling.size > 0 { fail LoopTooSmall {} }
-  Sea.of_waves(fitted, options, swell_amplitudes, has_swell: rolling.size > 0)
+  Sea.of_waves(fitted, options, was_given_swell: rolling.size > 0)
 }
-
-// The waves that have any swell in them come last, and each has one of `swell_amplitudes`.
-data Fitted { waves: List<Wave>, swell_amplitudes: List<F64> }
 
 // A wave that's too steep once it's fitted and merged is lowered, since it wouldn't repeat at
 // another length.
-fn Loop.fit_all(self, waves: [Wave], swells: [Wave] = []) -> Fitted {
-  claim every wave in result.waves { @is_repeated_by(wave) }
-  claim every wave in result.waves { not wave.is_spike() }
-  claim @keeps_all_that_fit(waves + swells, result.waves)
-  claim @keeps_phases(swells, result.waves)
-  claim (result.waves.size == 0) == every wave in waves + swells { not @has_room_for(wave) }
+fn Loop.fit_all(self, blown: [Wave], swells: [Wave]) -> List<MarkedWave> {
+  claim every one in result { @is_repeated_by(one.wave) and not one.wave.is_spike() }
+  claim @keeps_all_that_fit(blown + swells, unmarked(result))
+  claim @keeps_phases(swells, unmarked(result))
+  claim (result.size == 0) == every wave in blown + swells { not @has_room_for(wave) }
   claim never panics except [check_ranges]
 
-  // The swells go in first, so that the seed can't move their crests.
-  given = swells + waves
-  var merged = @merge(given, swells.size)
-  spec unsorted = merged
-
-  // The waves are listed as their leaders were given, but with the swells last.
-  merged.sort_by(one => one.leader + if one.leader < swells.size { given.size } else { 0 })
-  fitted = merged.map(one => one.wave.lowered_to_stand())
-  prove every one in unsorted {
-    any wave in fitted {
-      identical(wave, Wave { ..one.wave, amplitude: wave.amplitude })
-    }
-  }
-
-  prove identical(given[..swells.size], swells)
-  prove @keeps_all_that_fit(given, fitted)
-  Fitted { waves: fitted, swell_amplitudes: merged.filter_map(one => one.swell_amplitude()) }
+  tile = @merge(blown, swells)
+  fitted = tile.listed().map(one => one.lowered_to_stand())
+  proof listing_keeps_all(self, blown, swells, tile, fitted)
+  fitted
 }
 
-// A fitted wave. `leader` is the index of the one that gave it its phase and its place in the list,
-// and `from_swells` is the amplitude of its swells alone, if it has any.
-data Merged { wave: Wave, leader: Size, from_swells: F64? }
+// A loop's waves, by their cycles. Those that end up alike would stay in step forever, and might
+// cancel out. So they become one wave that has the energy of them all.
+data Tile { winds: Map<Cycles, MarkedWave>, swells: Map<Cycles, MergedSwells> }
 
-// The amplitude that it would end up with if there were no wind.
-fn Merged.swell_amplitude(self) -> F64? {
-  Wave { ..@wave, amplitude: try @from_swells }.lowered_to_stand().amplitude
+// `leader` is the index of the swell that gives this wave its phase and its place in the list.
+data MergedSwells { marked: MarkedWave, leader: Size }
+
+fn Tile.listed(self) -> List<MarkedWave> {
+  @winds.values() + @swells.values().sorted_by(one => one.leader).map(one => one.marked)
 }
 
-// Waves that end up alike would stay in step forever, and might cancel out. So they become one wave
-// that has the energy of them all. Its leader is the highest swell, or the first wave if there's a
-// tie or no swell. The first `swell_count` waves are the swells.
-fn Loop.merge(self, waves: [Wave], swell_count: Size) -> List<Merged> {
-  proved require swell_count <= waves.size
-
-  claim every one in result { @is_repeated_by(one.wave) }
-  claim (result.size == 0) == every wave in waves { not @has_room_for(wave) }
-  claim every wave in waves {
-    if @has_room_for(wave) {
-      any one in result { @completes(one.wave, @nearest_cycles(wave)) }
-    }
-  }
-
-  claim every i in 0..swell_count {
-    if @is_highest(waves[..swell_count], i) {
-      any one in result {
-        @completes(one.wave, @nearest_cycles(waves[i]))
-          and identical(one.wave.phase, waves[i].phase)
-      }
-    }
-  }
-
+// A wind's wave that ends up like a swell only raises it, so that the seed can't move its crests.
+fn Loop.merge(self, blown: [Wave], swells: [Wave]) -> Tile {
+  claim @has_swells(result.swells, swells, swells.size) and @has_winds(result, blown)
   claim never panics except [check_ranges]
 
-  check_ranges(waves)
-  var by_cycles = Map<Cycles, Merged>()
-  for done, wave in waves {
-    invariant every cycles, one in by_cycles {
-      one.leader < done
-        and @has_room_for(waves[one.leader])
-        and @nearest_cycles(waves[one.leader]) == cycles
-        and identical(one.wave.phase, waves[one.leader].phase)
-    }
-
-    invariant every cycles, one in by_cycles { @completes(one.wave, cycles) }
-    invariant every earlier in waves[..done] {
-      if @has_room_for(earlier) { by_cycles.has(@nearest_cycles(earlier)) }
-    }
-
-    invariant every cycles, one in by_cycles {
-      every i in 0..min(done, swell_count) {
-        if @nearest_cycles(waves[i]) == cycles {
-          one.leader < swell_count and outranks(waves, one.leader, i)
-        }
-      }
-    }
+  check_ranges(blown)
+  var tile = Tile { winds: Map(), swells: @merge_swells(swells) }
+  for done, wave in blown {
+    invariant @has_swells(tile.swells, swells, swells.size) and @has_winds(tile, blown[..done])
 
     cycles = @cycles_across(wave)
     fitted = @fit(wave, cycles) else continue
-    if edit by_cycles.get(cycles) is some(same) {
-      same.wave.amplitude = same.wave.amplitude.hypot(fitted.amplitude)
-      if done >= swell_count { continue }
-      same.from_swells = same.wave.amplitude
-      if wave.amplitude > waves[same.leader].amplitude {
-        (same.leader, same.wave.phase) = (done, wave.phase)
-      }
+    if edit tile.swells.get(cycles) is some(same) {
+      same.marked.wave.add_energy(wave)
+    } else if edit tile.winds.get(cycles) is some(same) {
+      same.wave.add_energy(wave)
     } else {
-      from_swells = if done < swell_count { some(wave.amplitude) } else { none }
-      by_cycles[cycles] = Merged { wave: fitted, leader: done, from_swells }
+      tile.winds[cycles] = MarkedWave.of_wind(fitted)
     }
   }
 
-  by_cycles.values()
+  tile
+}
+
+// Each wave's leader is its highest swell, or the first of them on a tie.
+fn Loop.merge_swells(self, swells: [Wave]) -> Map<Cycles, MergedSwells> {
+  claim @has_swells(result, swells, swells.size)
+  claim never panics except [check_ranges]
+
+  check_ranges(swells)
+  var merged = Map<Cycles, MergedSwells>()
+  for index, swell in swells {
+    invariant @has_swells(merged, swells, index)
+
+    cycles = @cycles_across(swell)
+    fitted = @fit(swell, cycles) else continue
+    if edit merged.get(cycles) is some(same) {
+      same.marked.wave.add_energy(swell)
+      same.marked.swell_amplitude = same.marked.wave.amplitude
+      if swell.amplitude > swells[same.leader].amplitude {
+        (same.leader, same.marked.wave.phase) = (index, swell.phase)
+      }
+    } else {
+      merged[cycles] = MergedSwells { marked: MarkedWave.of_swell(fitted), leader: index }
+    }
+  }
+
+  merged
+}
+
+fn Wave.add_energy(edit self, other: Wave) { @amplitude = @amplitude.hypot(other.amplitude) }
+
+// With no wind, a swell's wave would be lowered too.
+fn MarkedWave.lowered_to_stand(self) -> MarkedWave {
+  MarkedWave {
+    wave: @wave.lowered_to_stand(),
+    swell_amplitude: @swell_amplitude.map(amplitude => {
+      Wave { ..@wave, amplitude }.lowered_to_stand().amplitude
+    }),
+  }
 }
 
 // How many cycles a wave completes across the tile, along x and z.

@@ -64,38 +64,38 @@ test "a refusal says how to change the loop" {
   expect LoopTooSmall {}.text().contains("a larger size or a longer period")
 }
 
+fn fitted_to(repeat: Loop, waves: [Wave]) -> List<Wave> { unmarked(repeat.fit_all(waves, [])) }
+
 test "half a cycle is enough to be kept, in space or in time" {
-  fits = Loop { size: 50.0, period: 60.0 }.fit_all([
-    steep_wave(100.0, 0.0),
-    steep_wave(100.1, 3.0),
-  ]).waves
+  fits =
+    fitted_to(Loop { size: 50.0, period: 60.0 }, [steep_wave(100.0, 0.0), steep_wave(100.1, 3.0)])
   expect fits.size == 1 and fits[0].wavelength == 50.0 and fits[0].direction == vec2(1.0, 0.0)
 
   // A wave of 100 m takes 8.003 s to pass.
   wave = steep_wave(100.0, 0.0)
-  expect Loop { size: 100.0, period: 4.01 }.fit_all([wave]).waves.map(kept => kept.period) == [4.01]
-  expect Loop { size: 100.0, period: 4.0 }.fit_all([wave]).waves.is_empty()
+  expect fitted_to(Loop { size: 100.0, period: 4.01 }, [wave]).map(kept => kept.period) == [4.01]
+  expect fitted_to(Loop { size: 100.0, period: 4.0 }, [wave]).is_empty()
 }
 
 test "the half cycle in space has to be along x or along z" {
   // This wave completes 0.7 cycles in 70 m, but just under half of one along either side.
   wave = steep_wave(100.0, tau / 8.0)
-  expect Loop { size: 70.0, period: 60.0 }.fit_all([wave]).waves.is_empty()
-  expect Loop { size: 71.0, period: 60.0 }.fit_all([wave]).waves.size == 1
+  expect fitted_to(Loop { size: 70.0, period: 60.0 }, [wave]).is_empty()
+  expect fitted_to(Loop { size: 71.0, period: 60.0 }, [wave]).size == 1
 }
 
 test "the half cycle in time is counted once the wave has its new length" {
   // This wave takes 8 s to pass, but 5.7 s at a length of 50 m, and 9.5 s at 140 m.
   wave = steep_wave(100.0, 0.0)
-  expect Loop { size: 50.0, period: 3.0 }.fit_all([wave]).waves.size == 1
-  expect Loop { size: 140.0, period: 4.5 }.fit_all([wave]).waves.is_empty()
+  expect fitted_to(Loop { size: 50.0, period: 3.0 }, [wave]).size == 1
+  expect fitted_to(Loop { size: 140.0, period: 4.5 }, [wave]).is_empty()
 }
 
 test "waves that are too steep only once they're merged are lowered too" {
   wave = Wave { ..steep_wave(14.0, 0.0), amplitude: 0.8 }
   repeat = Loop { size: 28.0, period: 60.0 }
-  expect repeat.fit_all([wave]).waves.map(kept => kept.amplitude) == [0.8]
-  expect repeat.fit_all([wave, wave]).waves.map(kept => kept.amplitude) == [1.0]
+  expect fitted_to(repeat, [wave]).map(kept => kept.amplitude) == [0.8]
+  expect fitted_to(repeat, [wave, wave]).map(kept => kept.amplitude) == [1.0]
 }
 
 // On the open sea, this one wave is 10.5 m long, and as steep as a wave can be.

@@ -36,11 +36,11 @@ pub fn Sea.for_spacing(self, spacing: Length) -> Sea {
   proof fewer_waves_squeeze_less(@waves, 4.0 * spacing)
 
   // The longest come first, so those that are kept have the same indexes.
-  waves = @waves.filter(wave => fits_spacing(wave.wavelength, spacing))
-  swell_amplitudes = copy @swell_amplitudes.first_items(waves.size)
+  count = @waves.partition_point(wave => fits_spacing(wave.wavelength, spacing))
+  mark_count = @swell_marks.partition_point(mark => mark.index < count)
 
   // allow(slow-guard): It's one more pass over the waves.
-  Sea { ..self, waves, swell_amplitudes }
+  Sea { ..self, waves: copy @waves[..count], swell_marks: copy @swell_marks[..mark_count] }
 }
 
 fn Surface.trains_for(self, spacing: F64) -> [Train] {

@@ -14,15 +14,17 @@ fn Wave.is_like(self, other: Wave) -> Bool {
 // What two waves that are alike must also share, to pair up in one round.
 type Likeness = phase_and_amplitude | phase | nothing_more
 
-// A swell goes by its own amplitude, since the seed decides what a loop's winds add to that.
-fn Likeness.holds(self, wave: Wave, swell: F64?, other: Wave, other_swell: F64?) -> Bool {
+fn Likeness.holds(self, one: MarkedWave, other: MarkedWave) -> Bool {
   match self {
     :phase_and_amplitude =>
-      wave.is_in_step(other) and (swell else wave.amplitude) == (other_swell else other.amplitude)
-    :phase => wave.is_in_step(other)
+      one.wave.is_in_step(other.wave) and one.own_amplitude() == other.own_amplitude()
+    :phase => one.wave.is_in_step(other.wave)
     :nothing_more => true
   }
 }
+
+// This leaves out what a loop's winds have added to a swell, since the seed decides that.
+fn MarkedWave.own_amplitude(self) -> F64 { @swell_amplitude else @wave.amplitude }
 
 // A swell's phase may be 1, which a change turns into 0.
 fn Wave.is_in_step(self, other: Wave) -> Bool {
@@ -33,70 +35,68 @@ fn Wave.is_in_step(self, other: Wave) -> Bool {
 fn pair_waves(before: Sea, after: Sea) -> List<WavePair> {
   claim are_longest_first(result)
 
+  (olds, news) = (before.marked_waves(), after.marked_waves())
+
   // A weather keeps these, so they're given no more room than they could need.
   var pairs = List<WavePair>()
-  pairs.reserve(before.waves.size + after.waves.size)
-  for index, wave in before.waves {
-    dying = SwellPair.of(before.swell_amplitude(index), none)
-    pairs.push(WavePair.of(wave, wave.flattened(), dying))
-  }
+  pairs.reserve(olds.size + news.size)
+  for wave in olds { pairs.push(WavePair.dying(wave)) }
 
   // A swell that's in both seas has to find itself, before another of its period and heading does.
-  rounds: [Likeness] = if before.has_swell and after.has_swell {
+  // Winds' waves go through the same rounds, even if the swells have since been dropped.
+  rounds: [Likeness] = if before.was_given_swell and after.was_given_swell {
     Likeness.all
   } else {
     [:nothing_more]
   }
 
-  var is_paired = List.filled(before.waves.size, false)
-  var is_placed = List.filled(after.waves.size, false)
+  var is_paired = List.filled(olds.size, false), is_placed = List.filled(news.size, false)
   for likeness in rounds {
-    for number, wave in after.waves {
+    for number, wave in news {
       if is_placed[number] { continue }
-      swell = after.swell_amplitude(number)
-      if before.find_unpaired(wave, swell, likeness, is_paired) is some(index) {
+      if find_partner(wave, likeness, olds, is_paired) is some(index) {
         (is_paired[index], is_placed[number]) = (true, true)
-        shared = SwellPair.of(before.swell_amplitude(index), swell)
-        pairs[index] = WavePair.of(before.waves[index], wave, shared)
+        pairs[index] = WavePair.shared(olds[index], wave)
       } else if likeness is :nothing_more {
-        pairs.push(WavePair.of(wave.flattened(), wave, SwellPair.of(none, swell)))
+        pairs.push(WavePair.growing(wave))
       }
     }
   }
 
-  pairs.sorted_by(pair => -pair.before.wavelength)
+  pairs.sorted_by(pair => -pair.before.wave.wavelength)
 }
 
 spec fn are_longest_first(pairs: [WavePair]) -> Bool {
   every i in 0..pairs.size {
-    every j in 0..i { pairs[j].before.wavelength >= pairs[i].before.wavelength }
+    every j in 0..i {
+      pairs[j].before.wave.wavelength >= pairs[i].before.wave.wavelength
+    }
   }
 }
 
-// The index of the first wave that's like this one, and has no partner yet. A swell's wave never
-// pairs with a wind's, or the seed would have a say in its phase.
-fn Sea.find_unpaired(
-  self,
-  wave: Wave,
-  swell: F64?,
+// The index of the first of the others that's like this one, and has no partner yet. They have to
+// be longest first. A swell's wave never pairs with a wind's, or the seed would have a say in its
+// phase.
+fn find_partner(
+  one: MarkedWave,
   likeness: Likeness,
+  others: [MarkedWave],
   is_paired: [Bool],
 ) -> Size? {
   claim if result is some(index) {
-    index < @waves.size
-      and @waves[index].is_like(wave)
-      and (@swell_amplitude(index) is none) == (swell is none)
+    index < others.size
+      and others[index].wave.is_like(one.wave)
+      and others[index].is_swell() == one.is_swell()
   }
 
-  margin = 2.0 * like_within * wave.wavelength
-  first = @waves.partition_point(other => other.wavelength > wave.wavelength + margin)
-  for index in first..@waves.size {
-    other = @waves[index]
-    if other.wavelength < wave.wavelength - margin { break }
-    if is_paired[index] or not other.is_like(wave) { continue }
-    other_swell = @swell_amplitude(index)
-    if (other_swell is none) != (swell is none) { continue }
-    if likeness.holds(wave, swell, other, other_swell) { return index }
+  length = one.wave.wavelength
+  margin = 2.0 * like_within * length
+  first = others.partition_point(other => other.wave.wavelength > length + margin)
+  for index in first..others.size {
+    other = others[index]
+    if other.wave.wavelength < length - margin { break }
+    if is_paired[index] or not other.wave.is_like(one.wave) { continue }
+    if other.is_swell() == one.is_swell() and likeness.holds(one, other) { return index }
   }
 
   none

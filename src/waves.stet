@@ -95,7 +95,7 @@ spec fn are_in_range(waves: [Wave]) -> Bool {
 // How long a wave takes to pass. In deep water, that depends only on its length.
 fn natural_period(wavelength: F64) -> F64 { (tau * wavelength / gravity).sqrt() }
 
-// Four times the root mean square of the height, over all places and times.
-fn significant_height_of(waves: [Wave]) -> F64 {
-  4.0 * waves.sum(wave => wave.amplitude * wave.amplitude / 2.0).sqrt()
-}
+// The mean square of the wave's height, over all places and times.
+fn Wave.variance(self) -> F64 { @amplitude * @amplitude / 2.0 }
+
+fn significant_height_of(variance: F64) -> F64 { 4.0 * variance.sqrt() }
