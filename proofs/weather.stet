@@ -4,7 +4,55 @@ part of seas
 spec fn is_on_time(stages: [Stage], index: Int) -> Bool {
   require 0 <= index < stages.size
 
-  stages[index].timing == timing_at(stages, index)
+  given = Timing { start: stages[index].change.start, duration: stages[index].change.duration }
+  stages[index].timing == if index == 0 { given } else { given.after(stages[index - 1].timing) }
+}
+
+// Whether the next change is due by the time that this one would start.
+spec fn is_passed_over(stages: [Stage], index: Int) -> Bool {
+  require 0 <= index < stages.size
+
+  index + 1 < stages.size and stages[index + 1].change.start <= stages[index].timing.start
+}
+
+// Whether the last change to start before this time is one that happens.
+spec fn is_ready_for(stages: [Stage], time: F64) -> Bool {
+  every i in 0..stages.size {
+    if stages[i].timing.start < time {
+      stages[i].happens() or (i + 1 < stages.size and stages[i + 1].timing.start < time)
+    }
+  }
+}
+
+// Whether the first `count` stages are worked out.
+spec fn are_planned(first: Sea, stages: [Stage], count: Int) -> Bool {
+  0 <= count <= stages.size
+    and are_in_order(stages[..count])
+    and (every i in 0..count { is_on_time(stages, i) })
+    and every i in 0..count { is_fresh(first, stages, i) }
+}
+
+// Whether the stages from `least` on are worked out, as far as they can tell among themselves.
+spec fn agree_from(stages: [Stage], least: Int) -> Bool {
+  0 <= least <= stages.size
+    and are_in_order(stages[least..])
+    and (every i in least + 1..stages.size { is_on_time(stages, i) })
+    and every i in least..stages.size { is_fresh_since(stages, least, i) }
+}
+
+// Whether the two have the same changes, and differ only in the stages from `from` up to `to`.
+spec fn differ_in_plans(stages: [Stage], before: [Stage], from: Int, to: Int) -> Bool {
+  stages.size == before.size and every i, stage in stages {
+    identical(stage.change, before[i].change) and (from <= i < to or identical(stage, before[i]))
+  }
+}
+
+// Whether it has this change, and all that it had before, apart from one with the same start.
+spec fn Weather.has_gained(self, change: Change, before: Weather) -> Bool {
+  (any stage in @stages { identical(stage.change, change) }) and every earlier in before.stages {
+    earlier.change.start == change.start
+      or any stage in @stages { identical(stage.change, earlier.change) }
+  }
 }
 
 spec fn are_in_order(stages: [Stage]) -> Bool {
@@ -52,7 +100,7 @@ spec fn is_fresh_since(stages: [Stage], least: Int, index: Int) -> Bool {
   require 0 <= least <= index < stages.size
 
   start = stages[index].timing.start
-  (stages[index].blend is none) == is_passed_over(stages, index) and every j in least..index {
+  stages[index].happens() != is_passed_over(stages, index) and every j in least..index {
     if stages[j].timing.start < start <= stages[j + 1].timing.start {
       stages[index].follows(stages[j])
     }
@@ -61,13 +109,15 @@ spec fn is_fresh_since(stages: [Stage], least: Int, index: Int) -> Bool {
 
 spec fn Stage.follows(self, earlier: Stage) -> Bool {
   opaque
-  @blend is none
-    or (earlier.sea_at(@timing.start) returns _ and @blends_from(earlier.sea_at(@timing.start)))
+  not @happens()
+    or (earlier.happens()
+      and earlier.sea_at(@timing.start) returns _
+      and @blends_from(earlier.sea_at(@timing.start)))
 }
 
 spec fn Stage.blends_from(self, before: Sea) -> Bool {
   opaque
-  blend = @blend else return true
+  :happens(blend) = @outcome else return true
   Blend.new(before, @change.sea) returns _ and identical(blend, Blend.new(before, @change.sea))
 }
 
@@ -107,6 +157,16 @@ pub proof fn the_past_stays(weather: Weather, other: Weather, start: Finite, tim
   prove count == count_before(other.stages, time)
 }
 
+proof fn cuts_and_waits_are_limited(stages: [Stage]) {
+  require every i in 1..stages.size { stages[i - 1].change.start < stages[i].change.start }
+  require every i in 0..stages.size { is_on_time(stages, i) }
+  claim every i in 2..stages.size { runs_out_if_cutting(stages, i - 1) } by {
+    one_cut_in_a_row(stages, i - 1)
+  }
+
+  claim every i in 0..stages.size { waits_only_for_a_cut(stages, i) } by { one_wait(stages, i) }
+}
+
 proof fn one_cut_in_a_row(stages: [Stage], index: Int) {
   require 0 < index < stages.size - 1, stages[index].change.start < stages[index + 1].change.start
   require is_on_time(stages, index), is_on_time(stages, index + 1)
@@ -127,13 +187,32 @@ proof fn one_wait(stages: [Stage], index: Int) {
   }
 }
 
+// A stage that's worked out and put in at this index leaves those before it right.
+proof fn the_earlier_stay(first: Sea, before: [Stage], stages: [Stage], index: Int) {
+  require 0 <= index < stages.size, index <= before.size, are_planned(first, before, before.size)
+  require every i in 0..index {
+    identical(stages[i].change, before[i].change) and identical(stages[i].timing, before[i].timing)
+  }
+
+  require every i in 0..index - 1 { identical(stages[i], before[i]) }
+  require index == 0 or stages[index - 1].happens() != is_passed_over(stages, index - 1)
+  require index == 0
+    or not stages[index - 1].happens()
+    or identical(stages[index - 1], before[index - 1])
+  require is_on_time(stages, index), is_fresh(first, stages, index)
+  claim are_planned(first, stages, index + 1)
+
+  prove every i in 0..index { not stages[i].happens() or identical(stages[i], before[i]) }
+  prove every i in 0..index { is_fresh_since(stages, 0, i) }
+}
+
 // Once the stage at `last` runs when it did before, and to its end, those after it need no work.
 proof fn the_rest_stay(first: Sea, before: [Stage], stages: [Stage], least: Int, last: Int) {
   require 0 <= least <= last < stages.size, before.size == stages.size
   require every i in last + 1..stages.size { identical(stages[i], before[i]) }
   require stages[last].timing == before[last].timing
   require identical(stages[last].change, before[last].change)
-  require not is_passed_over(stages, last), not is_cut_short(stages, last)
+  require stages[last].happens(), not is_passed_over(stages, last), not is_cut_short(stages, last)
   require are_in_order(stages[..=last]), are_in_order(before[least..])
   require every i in last + 1..before.size { is_on_time(before, i) }
   require every i in least..before.size { is_fresh_since(before, least, i) }

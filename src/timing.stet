@@ -9,16 +9,12 @@ fn Timing.is_over(self, time: F64) -> Bool { time >= @start + @duration }
 
 fn Timing.passed(self, time: F64) -> Fraction { (time - @start) / @duration }
 
-fn Change.given_timing(self) -> Timing { Timing { start: @start, duration: @duration } }
-
 // When a change really runs, which depends only on when the one before it does.
-fn timing_at(stages: [Stage], index: Size) -> Timing {
-  proved require index < stages.size
-
+fn Change.timing_after(self, earlier: [Stage]) -> Timing {
   claim never panics
 
-  given = stages[index].change.given_timing()
-  if index == 0 { given } else { given.after(stages[index - 1].timing) }
+  given = Timing { start: @start, duration: @duration }
+  if earlier.last() is some(last) { given.after(last.timing) } else { given }
 }
 
 fn Timing.after(self, last: Timing) -> Timing {
@@ -36,9 +32,7 @@ fn Timing.after(self, last: Timing) -> Timing {
 }
 
 // Whether the next change is due by the time that this one would start.
-fn is_passed_over(stages: [Stage], index: Size) -> Bool {
-  stages.get(index + 1) is some(next) and next.change.start <= stages[index].timing.start
-}
+fn Timing.gives_way_to(self, next: Change) -> Bool { next.start <= @start }
 
 fn is_cut_short(stages: [Stage], index: Size) -> Bool {
   stages.get(index + 1) is some(next) and next.timing.is_cutting

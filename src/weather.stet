@@ -19,13 +19,18 @@ pub type Weather { first: Sea, stages: List<Stage> }
   // Nothing else holds a change up.
   claim every i in 0..@stages.size { waits_only_for_a_cut(@stages, i) }
 
-// A change as it was given, with its blend from whatever the sea is when it really starts. That's
-// kept so that a frame never has to go through the changes before it.
-//
-// Changes that wait for one end all get that start, and only the last has a blend. The others never
-// happen, but they're kept, since adding an earlier change can give them a turn.
-type Stage { change: Change, timing: Timing, blend: Blend? }
+// A change as it was given, with when it really starts and what comes of it.
+type Stage { change: Change, timing: Timing, outcome: Outcome }
   claim @change.start <= @timing.start and @change.duration == @timing.duration
+
+// A change that happens has its blend from whatever the sea is when it starts. That's kept so that
+// a frame never has to go through the changes before it.
+//
+// Changes that wait for one end all get that start, and all but the last are passed over. They're
+// kept, since adding an earlier change can give them a turn.
+type Outcome = happens(Blend) | passed_over
+
+fn Stage.happens(self) -> Bool { @outcome is :happens(_) }
 
 // The changes may be in any order. Of those with the same start, only the last counts. One that
 // starts during another cuts it short, unless that one cut a change short itself. Then it waits for
@@ -40,86 +45,54 @@ pub fn Weather.new(take first: Sea, changes: [Change] = []) -> Weather {
 // Adds a change, as if it had been given last. The water before its given start stays the same.
 pub fn Weather.add(edit self, take change: Change) {
   claim @agrees_before(old self, (old change).start)
-
-  // No change is forgotten, apart from one with the same start.
-  claim any stage in @stages { identical(stage.change, old change) }
-  claim every earlier in old @stages {
-    earlier.change.start == (old change).start
-      or any stage in @stages { identical(stage.change, earlier.change) }
-  }
+  claim @has_gained(old change, old self)
 
   index = @stages.partition_point(stage => stage.change.start < change.start)
   if @stages.get(index) is some(same) and same.change.start == change.start {
     _ = @stages.remove(index)
   }
 
-  timing = change.given_timing()
-  @stages.insert(index, Stage { change, timing, blend: none })
-  if index > 0 and is_passed_over(@stages, index - 1) { @stages[index - 1].blend = none }
-
-  // The earlier stages are as they were, except that the last may have lost its blend.
-  prove every i in 0..index { identical(@stages[i].timing, (old @stages)[i].timing) }
-  prove every i in 0..index - 1 { identical(@stages[i], (old @stages)[i]) }
-  prove every i in 0..index {
-    @stages[i].blend is none or identical(@stages[i], (old @stages)[i])
+  if index > 0 and @stages[index - 1].timing.gives_way_to(change) {
+    @stages[index - 1].outcome = :passed_over
   }
 
-  prove every i in 0..index { is_fresh_since(@stages, 0, i) }
-  replan(@first, edit @stages, index)
-  prove every i in 2..@stages.size { runs_out_if_cutting(@stages, i - 1) } by {
-    one_cut_in_a_row(@stages, i - 1)
-  }
-
-  prove every i in 0..@stages.size { waits_only_for_a_cut(@stages, i) } by { one_wait(@stages, i) }
+  (timing, outcome) = change.plan(@first, @stages[..index], @stages[index..])
+  @stages.insert(index, Stage { change, timing, outcome })
+  proof the_earlier_stay(@first, old @stages, @stages, index)
+  replan(@first, edit @stages, index + 1)
+  proof cuts_and_waits_are_limited(@stages)
 }
 
-// Works out the stage at this index, which is new, and the later ones that it affects. Those may
-// move or have a new old sea, up to one that happens when it did before and runs to its end.
-fn replan(first: Sea, edit stages: List<Stage>, index: Size) {
-  proved require index < stages.size
-  proved require are_in_order(stages[..index]) and are_in_order(stages[index + 1..])
-  proved require every i in 0..stages.size { index <= i <= index + 1 or is_on_time(stages, i) }
-  proved require every i in 0..index { is_fresh(first, stages, i) }
-  proved require every i in index + 1..stages.size { is_fresh_since(stages, index + 1, i) }
+// Works out again the stages that follow a new one. They may move or have a new old sea, up to one
+// that happens when it did before and runs to its end.
+fn replan(first: Sea, edit stages: List<Stage>, from: Size) {
+  proved require are_planned(first, stages, from) and agree_from(stages, from)
 
-  claim are_in_order(stages)
-  claim every i in 0..stages.size { is_on_time(stages, i) }
-  claim every i in 0..stages.size { is_fresh(first, stages, i) }
-  claim stages.size == (old stages).size
-  claim every i, stage in stages { identical(stage.change, (old stages)[i].change) }
-  claim every i in 0..index { identical(stages[i], (old stages)[i]) }
+  claim are_planned(first, stages, stages.size)
+  claim differ_in_plans(stages, old stages, from, stages.size)
 
-  for later in index..stages.size {
-    invariant every i, stage in stages { index <= i < later or identical(stage, (old stages)[i]) }
-    invariant every i in 0..later { is_on_time(stages, i) }
-    invariant every i in 0..later { is_fresh(first, stages, i) }
+  for index in from..stages.size {
+    invariant are_planned(first, stages, index) and differ_in_plans(stages, old stages, from, index)
 
-    was = stages[later].timing
-    renew(first, edit stages, later)
-    has_stayed = later > index and stages[later].timing == was
-    if has_stayed and not is_passed_over(stages, later) and not is_cut_short(stages, later) {
-      proof the_rest_stay(first, old stages, stages, index + 1, later)
+    (timing, outcome) = stages[index].change.plan(first, stages[..index], stages[index + 1..])
+    has_stayed = timing == stages[index].timing
+    (stages[index].timing, stages[index].outcome) = (timing, outcome)
+    if has_stayed and stages[index].happens() and not is_cut_short(stages, index) {
+      proof the_rest_stay(first, old stages, stages, from, index)
       break
     }
   }
 }
 
-// Works out one stage from those before it.
-fn renew(first: Sea, edit stages: List<Stage>, index: Size) {
-  proved require index < stages.size and are_in_order(stages[..index])
+// Works out a change that comes between these stages.
+fn Change.plan(self, first: Sea, earlier: [Stage], later: [Stage]) -> (Timing, Outcome) {
+  proved require are_in_order(earlier) and is_ready_for(earlier, @timing_after(earlier).start)
 
-  claim stages.size == (old stages).size
-  claim every i, stage in stages { i == index or identical(stage, (old stages)[i]) }
-  claim identical(stages[index].change, (old stages)[index].change)
-  claim are_in_order(stages[..=index])
-  claim is_on_time(stages, index) and is_fresh(first, stages, index)
-
-  timing = timing_at(stages, index)
-  stages[index].timing = timing
-  stages[index].blend = if is_passed_over(stages, index) {
-    none
+  timing = @timing_after(earlier)
+  if later.first() is some(next) and timing.gives_way_to(next.change) {
+    (timing, :passed_over)
   } else {
-    Blend.new(sea_among(first, stages[..index], timing.start), stages[index].change.sea)
+    (timing, :happens(Blend.new(sea_among(first, earlier, timing.start), @sea)))
   }
 }
 
@@ -150,7 +123,7 @@ pub fn Weather.sea_at(self, time: Finite) -> Sea {
 }
 
 fn sea_among(first: Sea, stages: [Stage], time: Finite) -> Sea {
-  proved require are_in_order(stages)
+  proved require are_in_order(stages) and is_ready_for(stages, time)
 
   count = count_before(stages, time)
   if count == 0 { first } else { stages[count - 1].sea_at(time) }
@@ -172,19 +145,22 @@ fn Weather.has_start_at(self, index: Size, time: Finite) -> Bool {
 
 // The time has to be after the change's start.
 fn Stage.sea_at(self, time: F64) -> Sea {
-  if @timing.is_over(time) {
-    @change.sea
+  proved require @happens()
+
+  if @outcome is :happens(blend) and not @timing.is_over(time) {
+    blend.sea(Shares.at(@timing.passed(time)))
   } else {
-    @kept_blend().sea(Shares.at(@timing.passed(time)))
+    @change.sea
   }
 }
 
 fn Stage.at(self, time: Finite) -> Surface {
-  if @timing.is_over(time) { return @change.sea.at(time) }
-  passed = @timing.passed(time)
-  @kept_blend().surface(Shares.at(passed), eased_slope(passed) / @timing.duration, time)
-}
+  proved require @happens()
 
-fn Stage.kept_blend(self) -> read Blend {
-  @blend else panic("the last change with each start has a blend")
+  if @outcome is :happens(blend) and not @timing.is_over(time) {
+    passed = @timing.passed(time)
+    blend.surface(Shares.at(passed), eased_slope(passed) / @timing.duration, time)
+  } else {
+    @change.sea.at(time)
+  }
 }
