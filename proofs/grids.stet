@@ -120,30 +120,9 @@ spec fn StripAngles.lane(self, k: Int) -> Vec2<F64> {
 
 spec fn Motion.carry(self) -> Vec3<F64> { vec3(@sine.shift.x, @cosine.height, @sine.shift.y) }
 
-// The three of a lane's sums that move its point.
-spec fn lane_of(sums: [Lanes; 12], k: Int) -> Vec3<F64> {
-  require 0 <= k < lanes
-
-  vec3(sums[7][k], sums[0][k], sums[8][k])
-}
-
-// Whether a wave has been added to just the first `count` sums.
-spec fn has_added(
-  sums: [Lanes; 12],
-  before: [Lanes; 12],
-  terms: [F64; 12],
-  angles: StripAngles,
-  count: Int,
-) -> Bool {
-  every term in 0..12 {
-    every k in 0..lanes {
-      factor = if term < 7 { angles.cosine[k] } else { angles.sine[k] }
-      identical(
-        sums[term][k],
-        if term < count { before[term][k] + terms[term] * factor } else { before[term][k] },
-      )
-    }
-  }
+// Adds a wave to every term, given its angle's cosine and sine.
+spec fn Motion.plus(self, train: Train, angle: Vec2<F64>) -> Motion {
+  Motion { cosine: @cosine + train.cosine * angle.x, sine: @sine + train.sine * angle.y }
 }
 
 // What one lane holds after the first `count` waves.

@@ -9,6 +9,8 @@ const lanes = 4
 
 type Lanes = [F64; lanes]
 
+const zeros: Lanes = [0.0; lanes]
+
 // One wave's angle, or just its x part, in each of a strip's columns.
 data StripAngles { cosine: Lanes, sine: Lanes }
 
@@ -54,7 +56,7 @@ simd fn Surface.follow_grid(
       invariant points.size == row * xs.size + min(strip * lanes, xs.size)
 
       first = strip * lanes
-      var strengths = [0.0; lanes]
+      var strengths = zeros
       for k in 0..lanes {
         strengths[k] = min(row_strength, fade.strength(first + k, xs.size))
       }
@@ -152,7 +154,7 @@ fn Train.strip_angles(self, xs: [F64]) -> StripAngles {
 
   claim every k, x in xs { identical(result.lane(k), @along_x(x)) }
 
-  var angles = StripAngles { cosine: [0.0; lanes], sine: [0.0; lanes] }
+  var angles = StripAngles { cosine: zeros, sine: zeros }
   for k, x in xs {
     invariant every j in 0..k { identical(angles.lane(j), @along_x(xs[j])) }
 
@@ -181,26 +183,20 @@ inline fn strip_motions(
     )
   }
 
-  var sums = [[0.0; lanes]; 12]
+  var sums = StripSums {}
   for index, train in trains {
     invariant every k in 0..lanes {
       identical(
-        lane_of(sums, k),
+        sums.motion(k).carry(),
         lane_sum(trains, strip_angles, row_angles, k, steady, strengths[k], index),
       )
     }
 
-    angles = strip_angles[index].turned(row_angles[index], index >= steady, strengths)
-    add_terms(edit sums, train.terms(), angles)
+    sums.add(train, strip_angles[index].turned(row_angles[index], index >= steady, strengths))
   }
 
   var motions = [Motion {}; lanes]
-  for k in 0..lanes {
-    var terms = [0.0; 12]
-    for term in 0..12 { terms[term] = sums[term][k] }
-
-    motions[k] = Motion.of_terms(terms)
-  }
+  for k in 0..lanes { motions[k] = sums.motion(k) }
 
   motions
 }
@@ -215,7 +211,7 @@ inline fn strip_growths(
 ) -> [Vec3<F64>; lanes] {
   require strip_angles.size == growths.size, row_angles.size == growths.size
 
-  var x = [0.0; lanes], y = [0.0; lanes], z = [0.0; lanes]
+  var x = zeros, y = zeros, z = zeros
   for index, growth in growths {
     angles = strip_angles[index].turned(row_angles[index], index >= steady, strengths)
     add_product(edit x, growth.shift.x, angles.sine)
@@ -241,7 +237,7 @@ inline fn StripAngles.turned(
     identical(result.lane(k), if is_fading { whole * strengths[k] } else { whole })
   }
 
-  var cosine = [0.0; lanes], sine = [0.0; lanes]
+  var cosine = zeros, sine = zeros
   for k in 0..lanes {
     cosine[k] = @cosine[k] * along_z.x - @sine[k] * along_z.y
     sine[k] = @sine[k] * along_z.x + @cosine[k] * along_z.y
@@ -257,58 +253,64 @@ inline fn StripAngles.turned(
   StripAngles { cosine, sine }
 }
 
-inline fn add_terms(edit sums: [Lanes; 12], terms: [F64; 12], angles: StripAngles) {
-  claim has_added(sums, old sums, terms, angles, 12)
+// The terms of a Motion, each with a sum for every lane, so that a wave is added to them as
+// vectors.
+data StripSums {
+  height: Lanes = zeros,
+  flow_x: Lanes = zeros,
+  flow_z: Lanes = zeros,
+  squeeze_xx: Lanes = zeros,
+  squeeze_xz: Lanes = zeros,
+  squeeze_zz: Lanes = zeros,
+  fall: Lanes = zeros,
+  shift_x: Lanes = zeros,
+  shift_z: Lanes = zeros,
+  tilt_x: Lanes = zeros,
+  tilt_z: Lanes = zeros,
+  climb: Lanes = zeros,
+}
 
-  for term in 0..7 {
-    invariant has_added(sums, old sums, terms, angles, term)
-
-    add_product(edit sums[term], terms[term], angles.cosine)
+inline fn StripSums.add(edit self, train: Train, angles: StripAngles) {
+  claim every k in 0..lanes {
+    identical(@motion(k), (old self).motion(k).plus(train, angles.lane(k)))
   }
 
-  for term in 7..12 { add_product(edit sums[term], terms[term], angles.sine) }
+  add_product(edit @height, train.cosine.height, angles.cosine)
+  add_product(edit @flow_x, train.cosine.flow.x, angles.cosine)
+  add_product(edit @flow_z, train.cosine.flow.y, angles.cosine)
+  add_product(edit @squeeze_xx, train.cosine.squeeze_xx, angles.cosine)
+  add_product(edit @squeeze_xz, train.cosine.squeeze_xz, angles.cosine)
+  add_product(edit @squeeze_zz, train.cosine.squeeze_zz, angles.cosine)
+  add_product(edit @fall, train.cosine.fall, angles.cosine)
+  add_product(edit @shift_x, train.sine.shift.x, angles.sine)
+  add_product(edit @shift_z, train.sine.shift.y, angles.sine)
+  add_product(edit @tilt_x, train.sine.tilt.x, angles.sine)
+  add_product(edit @tilt_z, train.sine.tilt.y, angles.sine)
+  add_product(edit @climb, train.sine.climb, angles.sine)
+}
+
+inline fn StripSums.motion(self, k: Int) -> Motion {
+  require 0 <= k < lanes
+
+  Motion {
+    cosine: CosineTerms {
+      height: @height[k],
+      flow: vec2(@flow_x[k], @flow_z[k]),
+      squeeze_xx: @squeeze_xx[k],
+      squeeze_xz: @squeeze_xz[k],
+      squeeze_zz: @squeeze_zz[k],
+      fall: @fall[k],
+    },
+    sine: SineTerms {
+      shift: vec2(@shift_x[k], @shift_z[k]),
+      tilt: vec2(@tilt_x[k], @tilt_z[k]),
+      climb: @climb[k],
+    },
+  }
 }
 
 inline fn add_product(edit sums: Lanes, term: F64, factors: Lanes) {
   claim every k in 0..lanes { identical(sums[k], (old sums)[k] + term * factors[k]) }
 
   for k in 0..lanes { sums[k] += term * factors[k] }
-}
-
-// The seven cosine terms, and then the five sine terms.
-inline fn Train.terms(self) -> [F64; 12] {
-  CosineTerms { height, flow, squeeze_xx, squeeze_xz, squeeze_zz, fall } = @cosine
-  SineTerms { shift, tilt, climb } = @sine
-  [
-    height,
-    flow.x,
-    flow.y,
-    squeeze_xx,
-    squeeze_xz,
-    squeeze_zz,
-    fall,
-    shift.x,
-    shift.y,
-    tilt.x,
-    tilt.y,
-    climb,
-  ]
-}
-
-inline fn Motion.of_terms(terms: [F64; 12]) -> Motion {
-  Motion {
-    cosine: CosineTerms {
-      height: terms[0],
-      flow: vec2(terms[1], terms[2]),
-      squeeze_xx: terms[3],
-      squeeze_xz: terms[4],
-      squeeze_zz: terms[5],
-      fall: terms[6],
-    },
-    sine: SineTerms {
-      shift: vec2(terms[7], terms[8]),
-      tilt: vec2(terms[9], terms[10]),
-      climb: terms[11],
-    },
-  }
 }
