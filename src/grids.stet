@@ -22,6 +22,16 @@ fn Fade.strength(self, line: Int, line_count: Size) -> F64 {
   ramp(F64(min(line, line_count - 1 - line)), F64(@cells))
 }
 
+// The same in each lane of the strip that starts at column `first`, on a row with this strength.
+inline fn Fade.strip_strengths(self, first: Size, columns: Size, row_strength: F64) -> Lanes {
+  var strengths = zeros
+  for k in 0..lanes {
+    strengths[k] = min(row_strength, @strength(first + k, columns))
+  }
+
+  strengths
+}
+
 // Follows the point that rests at each x on each z, row by row. A point's result depends only on
 // its own x, z and waves, to the last bit, which is what lets two meshes share an edge. The
 // trains have to be the surface's first ones.
@@ -56,21 +66,8 @@ simd fn Surface.follow_grid(
       invariant points.size == row * xs.size + min(strip * lanes, xs.size)
 
       first = strip * lanes
-      var strengths = zeros
-      for k in 0..lanes {
-        strengths[k] = min(row_strength, fade.strength(first + k, xs.size))
-      }
-
-      var motions = strip_motions(trains, strip_angles, row_angles, fade.steady, strengths)
-      if not @growths.is_empty() {
-        growths =
-          strip_growths(@growths[..trains.size], strip_angles, row_angles, fade.steady, strengths)
-        for k in 0..lanes {
-          motions[k].cosine.flow += growths[k].xz()
-          motions[k].sine.climb += growths[k].y
-        }
-      }
-
+      strengths = fade.strip_strengths(first, xs.size, row_strength)
+      motions = @strip_motions(trains, strip_angles, row_angles, fade.steady, strengths)
       for k in 0..min(lanes, xs.size - first) {
         invariant are_placed(points, trains, xs, zs, fade)
 
@@ -166,8 +163,9 @@ fn Train.strip_angles(self, xs: [F64]) -> StripAngles {
   angles
 }
 
-// Each of `row_angles` is a cosine and a sine.
-inline fn strip_motions(
+// Each of `row_angles` is a cosine and a sine. The trains have to be the surface's first ones.
+inline fn Surface.strip_motions(
+  self,
   trains: [Train],
   strip_angles: [StripAngles],
   row_angles: [Vec2<F64>],
@@ -197,6 +195,12 @@ inline fn strip_motions(
 
   var motions = [Motion {}; lanes]
   for k in 0..lanes { motions[k] = sums.motion(k) }
+
+  // Growth has a pass of its own, so that a steady sea doesn't pay for it.
+  if not @growths.is_empty() {
+    growths = strip_growths(@growths[..trains.size], strip_angles, row_angles, steady, strengths)
+    for k in 0..lanes { motions[k].add_growth(growths[k]) }
+  }
 
   motions
 }

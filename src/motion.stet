@@ -67,7 +67,11 @@ inline fn Growth.velocity(self, cosine: F64, sine: F64) -> Vec3<F64> {
 // Drops the whole cycles, so that what's added to the angle later isn't lost in rounding.
 fn angle_of(cycles: F64) -> F64 { tau * (cycles - cycles.round_half_even()) }
 
-fn Train.angle_at(self, place: Vec2<F64>) -> F64 { angle_of(@cycles_per_meter.dot(place) + @phase) }
+// The place and the offset are kept apart so that a small offset is still exact far from the
+// origin.
+inline fn Train.angle_at(self, place: Vec2<F64>, offset: Vec2<F64>) -> F64 {
+  angle_of(@cycles_per_meter.dot(place) + @phase) + tau * @cycles_per_meter.dot(offset)
+}
 
 data Motion { cosine: CosineTerms = CosineTerms {}, sine: SineTerms = SineTerms {} }
 
@@ -76,19 +80,23 @@ inline fn Motion.add(edit self, train: Train, cosine: F64, sine: F64) {
   @sine += train.sine * sine
 }
 
+// This is how a change's extra velocity gets into every point, whether it's alone or in a grid.
+inline fn Motion.add_growth(edit self, velocity: Vec3<F64>) {
+  @cosine.flow += velocity.xz()
+  @sine.climb += velocity.y
+}
+
+fn Motion.velocity(self) -> Vec3<F64> { vec3(@cosine.flow.x, @sine.climb, @cosine.flow.y) }
+
 // Sines and cosines are taken for this many waves at once, so that they can use vectors.
 const batch_size = 16
 
-// The motion of the point that rests at `place + offset`. The two are kept apart so that a small
-// offset is still exact when the place is far from the origin.
+// The motion of the point that rests at `place + offset`, apart from any growth.
 simd fn motion_at(trains: [Train], place: Vec2<F64>, offset: Vec2<F64>) -> Motion {
   var motion = Motion {}
   for batch in trains.chunks(batch_size) {
     var angles = [0.0; batch_size], cosines = [0.0; batch_size], sines = [0.0; batch_size]
-    for k, train in batch {
-      angles[k] = train.angle_at(place) + tau * train.cycles_per_meter.dot(offset)
-    }
-
+    for k, train in batch { angles[k] = train.angle_at(place, offset) }
     for k in 0..batch_size { (cosines[k], sines[k]) = (angles[k].cos(), angles[k].sin()) }
     for k, train in batch { motion.add(train, cosines[k], sines[k]) }
   }
@@ -96,29 +104,27 @@ simd fn motion_at(trains: [Train], place: Vec2<F64>, offset: Vec2<F64>) -> Motio
   motion
 }
 
-// The same motion, and the velocity that the waves' growth adds to it. Sharing the loop with
-// motion_at, by an inline helper, made every height a tenth slower.
+// The same, with the waves' growth. It's a copy for speed: sharing the loop with motion_at, or just
+// its sines and cosines, by an inline helper makes every height at least a tenth slower.
 simd fn growing_motion_at(
   trains: [Train],
   growths: [Growth],
   place: Vec2<F64>,
   offset: Vec2<F64>,
-) -> (Motion, Vec3<F64>) {
-  var motion = Motion {}, velocity = vec3(0.0, 0.0, 0.0)
+) -> Motion {
+  var motion = Motion {}, growth = vec3(0.0, 0.0, 0.0)
   for number, batch in trains.chunks(batch_size) {
     var angles = [0.0; batch_size], cosines = [0.0; batch_size], sines = [0.0; batch_size]
-    for k, train in batch {
-      angles[k] = train.angle_at(place) + tau * train.cycles_per_meter.dot(offset)
-    }
-
+    for k, train in batch { angles[k] = train.angle_at(place, offset) }
     for k in 0..batch_size { (cosines[k], sines[k]) = (angles[k].cos(), angles[k].sin()) }
     for k, train in batch {
       motion.add(train, cosines[k], sines[k])
-      velocity += growths[number * batch_size + k].velocity(cosines[k], sines[k])
+      growth += growths[number * batch_size + k].velocity(cosines[k], sines[k])
     }
   }
 
-  (motion, velocity)
+  motion.add_growth(growth)
+  motion
 }
 
 // Turns a short step on the moving surface into the step between the same two points at rest. The

@@ -54,8 +54,9 @@ pub fn Surface.above(self, place: Place) -> Point {
   found = find_above(@trains, place, @max_sway)
   point = @point(place, found.motion)
   if @growths.is_empty() { return point }
-  (_, growth) = growing_motion_at(@trains, @growths, place, found.offset)
-  point.sped_up(growth)
+
+  // The search leaves out growth, which only affects the velocity.
+  Point { ..point, velocity: @motion(place, found.offset).velocity() }
 }
 
 // How far the water at this place is above its still level.
@@ -78,16 +79,17 @@ spec fn Surface.is_carried_over(self, place: Place, height: F64) -> Bool {
 pub fn Surface.follow(self, rest: Place) -> Point {
   claim result.has_valid_foam()
 
-  if @growths.is_empty() {
-    motion = motion_at(@trains, rest, Vec2.zero())
-    @point(rest + motion.sine.shift, motion)
-  } else {
-    (motion, growth) = growing_motion_at(@trains, @growths, rest, Vec2.zero())
-    @point(rest + motion.sine.shift, motion).sped_up(growth)
-  }
+  motion = @motion(rest, Vec2.zero())
+  @point(rest + motion.sine.shift, motion)
 }
 
-fn Point.sped_up(self, extra: Vec3<F64>) -> Point { Point { ..self, velocity: @velocity + extra } }
+inline fn Surface.motion(self, place: Vec2<F64>, offset: Vec2<F64>) -> Motion {
+  if @growths.is_empty() {
+    motion_at(@trains, place, offset)
+  } else {
+    growing_motion_at(@trains, @growths, place, offset)
+  }
+}
 
 fn Surface.point(self, place: Vec2<F64>, motion: Motion) -> Point {
   claim result.has_valid_foam()
@@ -96,7 +98,7 @@ fn Surface.point(self, place: Vec2<F64>, motion: Motion) -> Point {
   Point {
     position: vec3(place.x, motion.cosine.height, place.y),
     normal: vec3(-slope.x, 1.0, -slope.y) / (1.0 + slope.length_squared()).sqrt(),
-    velocity: vec3(motion.cosine.flow.x, motion.sine.climb, motion.cosine.flow.y),
+    velocity: motion.velocity(),
     foam: @foam_rule.foam(motion.cosine.height, motion.cosine.fall),
   }
 }
