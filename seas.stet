@@ -5,6 +5,7 @@
 
 pub module
 
+part src/numbers
 part src/waves
 part src/winds
 part src/swells

@@ -64,10 +64,10 @@ fn Surface.guess_on_rings(self, rings: Rings, place: Place, spot: Spot) -> RingG
   moved = @moved_corners(rings, triangle)
   misses = map_corners(moved, corner => (corner.xz() - place) / rings.spacing)
   weights = weights_of(at_rest, Vec2.zero())
-  miss = blend(misses, weights)
+  miss = weighted_sum(misses, weights)
   cell = F64(1 << triangle.level)
-  per_x = (blend(misses, weights_of(at_rest, vec2(cell, 0.0))) - miss) / cell
-  per_z = (blend(misses, weights_of(at_rest, vec2(0.0, cell))) - miss) / cell
+  per_x = (weighted_sum(misses, weights_of(at_rest, vec2(cell, 0.0))) - miss) / cell
+  per_z = (weighted_sum(misses, weights_of(at_rest, vec2(0.0, cell))) - miss) / cell
   past_edge = spot.cells_from(covered)
   RingGuess {
     spot,
@@ -118,8 +118,4 @@ fn flat_height(corners: [Vec3<F64>; 3], place: Place) -> F64? {
 
 fn heights_of(corners: [Vec3<F64>; 3]) -> Vec3<F64> {
   vec3(corners[0].y, corners[1].y, corners[2].y)
-}
-
-fn blend(corners: [Vec2<F64>; 3], weights: Vec3<F64>) -> Vec2<F64> {
-  corners[0] * weights.x + corners[1] * weights.y + corners[2] * weights.z
 }

@@ -27,17 +27,6 @@ fn FoamRule.foam(self, height: F64, fall: F64) -> F64 {
   ramp(fall * @roughness - @threshold, foam_ramp) * ramp(height, @crest_height)
 }
 
-// Rises from 0 to 1 as the value goes from 0 to `width`.
-fn ramp(value: F64, width: F64) -> F64 {
-  claim 0.0 <= result <= 1.0
-
-  if value > 0.0 {
-    if value < width { value / width } else { 1.0 }
-  } else {
-    0.0
-  }
-}
-
 // Foam is from 0 to 1, and there's none at or below still water.
 spec fn Point.has_valid_foam(self) -> Bool {
   0.0 <= @foam <= 1.0 and (@position.y > 0.0 or @foam == 0.0)

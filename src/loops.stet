@@ -1,8 +1,6 @@
 // Makes a sea repeat in space and in time.
 part of seas
 
-pub type Period = F64 where 1e-3 <= it <= 1e9
-
 // A looping sea repeats every `size` meters along both x and z, and every `period` seconds.
 pub data Loop { size: Length, period: Period }
 

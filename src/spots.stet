@@ -120,5 +120,10 @@ fn weights_of(corners: [Vec2<F64>; 3], point: Vec2<F64>) -> Vec3<F64> {
   vec3(1.0 - shares.x - shares.y, shares.x, shares.y)
 }
 
+// The point that has these shares of the corners, which undoes weights_of.
+fn weighted_sum(corners: [Vec2<F64>; 3], weights: Vec3<F64>) -> Vec2<F64> {
+  corners[0] * weights.x + corners[1] * weights.y + corners[2] * weights.z
+}
+
 // How far a point is inside a triangle, as a share of its width. It's negative outside.
 fn depth_inside(weights: Vec3<F64>) -> F64 { min(weights.x, min(weights.y, weights.z)) }

@@ -3,25 +3,6 @@ part of seas
 
 const gravity = 9.81
 
-// The ranges are far wider than any world needs. They keep every product and quotient finite.
-pub type Length = F64 where 1e-3 <= it <= 1e9
-pub type Finite = F64 where it.is_finite()
-pub type Fraction = F64 where 0.0 <= it <= 1.0
-
-const max_ratio = 10_000_000_000_000_000
-
-type Whole = Int where -max_ratio <= it <= max_ratio
-
-fn nearest_whole(ratio: F64) -> Whole {
-  proved require ratio.abs() <= 1e15
-
-  claim (F64(result) - ratio).abs() <= 0.5 + 1e-15 * (1.0 + ratio.abs())
-  claim never panics
-
-  ratio.round().to_int(-max_ratio, max_ratio)
-    else panic("the ranges keep a ratio of lengths or of periods under 1e15")
-}
-
 // With angle = tau * (direction · rest / wavelength - time / period + phase), a wave lifts the
 // point that rests at `rest` by amplitude * cos(angle), and moves it along its direction by
 // -sway * sin(angle). That's a circle when the sway equals the amplitude.
