@@ -143,7 +143,8 @@ fn Weather.has_start_at(self, index: Size, time: Finite) -> Bool {
   @stages.get(index) is some(stage) and stage.timing.start == time
 }
 
-// The time has to be after the change's start.
+// The time has to be after the change's start. The last change with each start is the one that
+// happens, so no frame asks for another.
 fn Stage.sea_at(self, time: F64) -> Sea {
   proved require @happens()
 
