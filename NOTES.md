@@ -40,7 +40,7 @@ These hold at every moment of a weather too. Here and below, a change's start an
 
 ### Changes of weather
 - **Mixing.** When a fraction u of a change has passed, the new sea's share is 6u⁵ − 15u⁴ + 10u³, and the old sea has the rest. Each wave keeps its heading, length and period. Its squared amplitude and its sway are averaged by those shares, and count as 0 in a sea that lacks it. So are foam's threshold, and the square of the height that foam goes by. An amplitude or a sway under 1e-100 m becomes 0, and the wave stays in the list.
-- **Pairing.** Two waves are alike if their headings agree to 1e-13 radians, and their lengths and periods to one part in 1e13. A wave pairs with at most one alike wave of the other sea, and a swell's never pairs with a wind's, even in a thinned sea or the sea of a moment. They pair in listed order. But if a swell went into both seas, even one that's since been dropped, all waves with the same phase and amplitude pair first, and then those with the same phase. A swell's amplitude there is the one that it would have with no wind.
+- **Pairing.** Two waves are alike if their headings agree to 1e-13 radians, and their lengths and periods to one part in 1e13. Alike waves of one sea stay apart, and each pairs with at most one of the other sea, but a swell's never pairs with a wind's, even in a thinned sea or the sea of a moment. They pair in listed order. But if a swell went into both seas, even one that's since been dropped, all waves with the same phase and amplitude pair first, and then those with the same phase. A swell's amplitude there is the one that it would have with no wind.
 - **A shared wave.** A pair is one wave, with the longer one's heading, length and period, or the old one's on a tie. The step to or from those figures counts as rounding, though a mesh whose four spacings fall between the two lengths gains or loses the wave at once. Its phase turns by the new sea's share, the shorter way round, and upward on a tie.
-- **Order and waiting.** Changes go in order of their given starts, and wait as README.md says. Of those with one given start, only the one that was given or added last counts. Of those that wait for one end, or were given just that start, only the one with the latest given start happens. The others cut nothing short, though adding an earlier change can give one that waited its turn.
+- **Order and waiting.** Changes go in order of their given starts, and wait as README.md says. Of those with one given start, only the one that was given or added last counts. A change that never happens cuts nothing short, though adding an earlier change can give one that waited its turn.
 - **Starts and ends.** At its very start, a change has brought in no waves, and velocities are those of its old sea. It ends at `start + duration`, as floats add up, so one that starts at that sum doesn't cut it short. One that's cut short never resumes.
