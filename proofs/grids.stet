@@ -107,11 +107,6 @@ proof fn unfaded_grid(points: [Point], trains: [Train], xs: [F64], zs: [F64], fa
   }
 }
 
-proof fn index_splits(columns: Int, column: Int, row: Int) {
-  require 0 <= column < columns, row >= 0
-  claim (row * columns + column) % columns == column and (row * columns + column) / columns == row
-}
-
 spec fn StripAngles.lane(self, k: Int) -> Vec2<F64> {
   require 0 <= k < lanes
 

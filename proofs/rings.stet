@@ -95,8 +95,10 @@ proof fn vertices_meet(
   lines = rings.cells + 1
   (fading, next) = (surface.level_fade(rings, level), surface.level_fade(rings, level + 1))
 
-  // Here the finer level's short waves have faded away, and the coarser level's haven't begun to.
+  // Here the finer level's short waves have faded away.
   rim_is_faded(fading, rings.cells, 2 * column, 2 * row)
+
+  // The coarser level's haven't begun to.
   inside_is_whole(next, rings.cells, x + column, z + row)
   nothing_fades(
     coarse,

@@ -98,26 +98,10 @@ proof fn hole_has_side(
 
   (a, b) = (rings.index(x + to.0, z + to.1), rings.index(x + from.0, z + from.1))
   prove cell_has_side(rings.halves(level, column, row), a, b)
-  side_is_listed(rings, level, triangles, column, row, a, b)
 }
 
 spec fn cell_has_side(halves: [[u32; 3]; 2], from: Int, to: Int) -> Bool {
   [first, second] = halves
   (has_area(first) and runs_along(first, from, to))
     or (has_area(second) and runs_along(second, from, to))
-}
-
-proof fn side_is_listed(
-  rings: Rings,
-  level: Level,
-  triangles: [[u32; 3]],
-  column: Size,
-  row: Size,
-  from: Int,
-  to: Int,
-) {
-  require rings.is_covered(level, triangles, rings.cells), column < rings.cells, row < rings.cells
-  require not rings.is_in_hole(level, column, row),
-    cell_has_side(rings.halves(level, column, row), from, to)
-  claim has_side(triangles, from, to)
 }

@@ -160,17 +160,8 @@ pub proof fn the_past_stays(weather: Weather, other: Weather, start: Finite, tim
 proof fn cuts_and_waits_are_limited(stages: [Stage]) {
   require every i in 1..stages.size { stages[i - 1].change.start < stages[i].change.start }
   require every i in 0..stages.size { is_on_time(stages, i) }
-  claim every i in 2..stages.size { runs_out_if_cutting(stages, i - 1) } by {
-    one_cut_in_a_row(stages, i - 1)
-  }
-
+  claim every i in 2..stages.size { runs_out_if_cutting(stages, i - 1) }
   claim every i in 0..stages.size { waits_only_for_a_cut(stages, i) } by { one_wait(stages, i) }
-}
-
-proof fn one_cut_in_a_row(stages: [Stage], index: Int) {
-  require 0 < index < stages.size - 1, stages[index].change.start < stages[index + 1].change.start
-  require is_on_time(stages, index), is_on_time(stages, index + 1)
-  claim runs_out_if_cutting(stages, index)
 }
 
 proof fn one_wait(stages: [Stage], index: Int) {

@@ -73,7 +73,6 @@ simd fn Surface.follow_grid(
 
         column = first + k
         proof lane_is_plain(trains, strip_angles, row_angles, k, xs[column], z, fade, strengths[k])
-        proof index_splits(xs.size, column, row)
         points.push(@point(vec2(xs[column], z) + motions[k].sine.shift, motions[k]))
       }
     }
