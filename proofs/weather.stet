@@ -118,7 +118,8 @@ spec fn Stage.follows(self, earlier: Stage) -> Bool {
 spec fn Stage.blends_from(self, before: Sea) -> Bool {
   opaque
   :happens(blend) = @outcome else return true
-  Blend.new(before, @change.sea) returns _ and identical(blend, Blend.new(before, @change.sea))
+  Blend.new(before, @change.sea) returns _
+    and identical(blend.value, Blend.new(before, @change.sea))
 }
 
 spec fn Weather.is_before_changes(self, time: F64) -> Bool {

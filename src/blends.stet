@@ -99,14 +99,15 @@ fn WavePair.wave(self, shares: Shares) -> Wave {
     sway: result.sway,
   })
 
-  phase = @before.wave.phase + @turn * shares.after
   Wave {
     ..@before.wave,
-    phase: phase - phase.floor(),
+    phase: within_cycle(@before.wave.phase + @turn * shares.after),
     amplitude: shares.amplitude(@before.wave.amplitude, @amplitude_after),
     sway: unless_negligible(shares.average(@before.wave.sway, @sway_after)),
   }
 }
+
+fn within_cycle(phase: F64) -> F64 { phase - phase.floor() }
 
 fn Shares.amplitude(self, before: F64, after: F64) -> F64 {
   unless_negligible(@average_by_squares(before, after))

@@ -27,19 +27,16 @@ fn Likeness.holds(self, one: MarkedWave, other: MarkedWave) -> Bool {
 fn MarkedWave.own_amplitude(self) -> F64 { @swell_amplitude else @wave.amplitude }
 
 // A swell's phase may be 1, which a change turns into 0.
-fn Wave.is_in_step(self, other: Wave) -> Bool {
-  @phase.floor_mod(1.0) == other.phase.floor_mod(1.0)
-}
+fn Wave.is_in_step(self, other: Wave) -> Bool { within_cycle(@phase) == within_cycle(other.phase) }
 
 // Lists the waves of both seas, longest first, with those that they share just once.
 fn pair_waves(before: Sea, after: Sea) -> List<WavePair> {
   claim are_longest_first(result)
 
-  (olds, news) = (before.marked_waves(), after.marked_waves())
-
   // A weather keeps these, so they're given no more room than they could need.
   var pairs = List<WavePair>()
-  pairs.reserve(olds.size + news.size)
+  pairs.reserve(before.waves.size + after.waves.size)
+  (olds, news) = (before.marked_waves(), after.marked_waves())
   for wave in olds { pairs.push(WavePair.dying(wave)) }
 
   // A swell that's in both seas has to find itself, before another of its period and heading does.

@@ -24,11 +24,12 @@ type Stage { change: Change, timing: Timing, outcome: Outcome }
   claim @change.start <= @timing.start and @change.duration == @timing.duration
 
 // A change that happens has its blend from whatever the sea is when it starts. That's kept so that
-// a frame never has to go through the changes before it.
+// a frame never has to go through the changes before it. It's boxed, since adding an early change
+// moves every later stage.
 //
 // Changes that wait for one end all get that start, and all but the last are passed over. They're
 // kept, since adding an earlier change can give them a turn.
-type Outcome = happens(Blend) | passed_over
+type Outcome = happens(Box<Blend>) | passed_over
 
 fn Stage.happens(self) -> Bool { @outcome is :happens(_) }
 
@@ -92,7 +93,8 @@ fn Change.plan(self, first: Sea, earlier: [Stage], later: [Stage]) -> (Timing, O
   if later.first() is some(next) and timing.gives_way_to(next.change) {
     (timing, :passed_over)
   } else {
-    (timing, :happens(Blend.new(sea_among(first, earlier, timing.start), @sea)))
+    blend = Blend.new(sea_among(first, earlier, timing.start), @sea)
+    (timing, :happens(Box.of(blend)))
   }
 }
 
